@@ -1,0 +1,31 @@
+# Notes
+
+## Open questions
+- **Does a missed frame count against anyone?** Here it looks like an empty slot: the sender leaves
+  the list, and neither count moves. So a board that hears nothing at all wins its vote 1 to 0 and
+  keeps sending, with only itself on its list. It can't tell deafness from being the first one
+  powered on. The others don't list it, and it can start no drink.
+- **Which boards does each drink need?** The spec names no drinks, so the menu is made up. Every
+  drink needs the panel, which has the stop button, and at least one other board.
+- **How does a board know whose slot it is?** The boards are taken to share a slot clock that
+  survives a reset. Clock drift, and frames that arrive with wrong contents, aren't simulated.
+
+## Rules that must always hold
+1. A board sends only in its own slot, so no two boards ever talk at once.
+2. A board sends only if agreeing frames outnumber disagreeing ones, counting its own. On a tie it
+   goes quiet.
+3. A board that went quiet or was reset listens for a whole round before it sends again.
+4. A board never starts a drink that needs a board which is missing from its list.
+5. No drink is started that counts on a board which was silent in its last slot.
+6. One board missing one frame silences that board, and nobody else.
+7. Once the faults stop, all four boards are back, with the same full list, within three rounds.
+
+## Other rules
+- A frame agrees if its list is the receiver's list with the sender added. A sender whose frame
+  disagrees leaves the receiver's list.
+- The counts start again in the board's own slot. A listening board counts the frame that it would
+  send as its own.
+- A listening board takes the word of the first frame that it hears about the boards whose slots
+  are still to come, and then checks each of those in its slot.
+- A listening board that hears nobody for a round starts the bus alone. That is how a cold start
+  works.
