@@ -1,0 +1,72 @@
+// The four boards, the order of their slots, and sets of them.
+
+// The boards take their slots in this order. One slot for each board makes a round.
+pub table BoardId | letter: Str | bit: u8 {
+  boiler          | "B"         | 1
+  pump            | "P"         | 2
+  grinder         | "G"         | 4
+  panel           | "N"         | 8
+}
+
+// Returns the board whose slot follows this one's.
+pub fn BoardId.next(self) -> BoardId {
+  match self {
+    :boiler => :pump
+    :pump => :grinder
+    :grinder => :panel
+    :panel => :boiler
+  }
+}
+
+type Bits = u8 where it < 16
+
+// A set of boards, with a bit for each, as it travels in a frame.
+pub type Roster { bits: Bits }
+
+pub const nobody = Roster { bits: 0 }
+pub const everyone = Roster { bits: 15 }
+
+pub fn Roster.only(id: BoardId) -> Roster { Roster { bits: id.bit } }
+
+pub fn Roster.of(ids: [BoardId]) -> Roster {
+  var roster = nobody
+  for id in ids { roster = roster.plus(id) }
+  roster
+}
+
+// Returns the boards whose slots come after `first`'s and before `last`'s next one.
+pub fn Roster.between(first: BoardId, last: BoardId) -> Roster {
+  var roster = nobody, id = first.next()
+  for _ in 0..3 {
+    if id != last {
+      roster = roster.plus(id)
+      id = id.next()
+    }
+  }
+
+  roster
+}
+
+pub fn Roster.has(self, id: BoardId) -> Bool { @bits & id.bit != 0 }
+
+pub fn Roster.plus(self, id: BoardId) -> Roster { Roster { bits: @bits | id.bit } }
+
+pub fn Roster.minus(self, id: BoardId) -> Roster { Roster { bits: @bits & ~id.bit } }
+
+pub fn Roster.intersection(self, other: Roster) -> Roster { Roster { bits: @bits & other.bits } }
+
+pub fn Roster.difference(self, other: Roster) -> Roster { Roster { bits: @bits & ~other.bits } }
+
+pub fn Roster.size(self) -> Int {
+  claim result == BoardId.all.count(id => @has(id))
+
+  Int((@bits & 1) + ((@bits >> 1) & 1) + ((@bits >> 2) & 1) + (@bits >> 3))
+}
+
+// Returns the boards in slot order.
+pub fn Roster.ids(self) -> List<BoardId> { BoardId.all.filter(id => @has(id)) }
+
+// Returns a letter for each board that's in the set, and a dash for each that isn't, as in "BP-N".
+pub fn Roster.letters(self) -> Text {
+  BoardId.all.map(id => if @has(id) { id.letter } else { "-" }).join("")
+}
