@@ -1,0 +1,108 @@
+// The rules that each board follows. A board knows only whose slot it is and what it hears.
+//
+// In every slot, call `begin_slot` and send the frame that it returns, if any. Then call `end_slot`
+// with what the board heard.
+import ./roster { BoardId, Roster, nobody }
+
+// What a board broadcasts. The slot says who sent it.
+pub data Frame { live: Roster }
+
+pub type Mode =
+  | restarting  // It has been reset, and is waiting for its own slot to begin a round of listening.
+  | listening   // It has been quiet since its own slot, and is finding out whether it may rejoin.
+  | member      // It sent a frame in its last slot.
+
+pub type Board {
+  pub readonly id: BoardId,
+  pub readonly mode: Mode,
+  pub readonly live: Roster,       // its list of live boards
+  pub readonly agreed: Roster,     // the boards whose frames have agreed since its own slot
+  pub readonly disagreed: Roster,  // the boards whose frames have disagreed since then
+}
+  // A board is on its own list only while it's sending.
+  claim @live.has(@id) == (@mode == :member)
+  // No frame is counted twice, and every board that it counts as agreeing is on its list.
+  claim not @agreed.has(@id) and not @disagreed.has(@id)
+  claim @agreed.difference(@live) == nobody and @disagreed.intersection(@live) == nobody
+
+// Returns a board that has just been powered on or reset, and remembers nothing.
+pub fn Board.new(id: BoardId) -> Board { Board.quiet(id, :restarting) }
+
+fn Board.quiet(id: BoardId, mode: Mode) -> Board {
+  require mode != :member
+
+  Board { id, mode, live: nobody, agreed: nobody, disagreed: nobody }
+}
+
+// Returns the number of agreeing frames since the board's own slot, counting its own.
+pub fn Board.agreeing(self) -> Int { 1 + @agreed.size() }
+
+pub fn Board.disagreeing(self) -> Int { @disagreed.size() }
+
+fn Board.may_send(self) -> Bool { @mode != :restarting and @agreeing() > @disagreeing() }
+
+// Returns the frame that the board sends in `owner`'s slot, or none if it stays silent.
+pub fn Board.begin_slot(edit self, owner: BoardId) -> Frame? {
+  // A board sends only in its own slot.
+  claim if owner != @id { result is none and self == old self }
+
+  // There it sends just when agreeing frames, counting its own, outnumber disagreeing ones, unless
+  // it hasn't yet listened since a reset.
+  claim if owner == @id {
+    (result is not none)
+      == (old @mode != :restarting and 1 + (old @agreed).size() > (old @disagreed).size())
+  }
+
+  // It attaches its list, with itself on it.
+  claim if result is some(frame) { frame.live == (old @live).plus(@id) and @live == frame.live }
+
+  // If it doesn't send, it forgets its list and listens. Either way, the counts start again.
+  claim if owner == @id and result is none { @mode == :listening and @live == nobody }
+  claim if owner == @id { @agreed == nobody and @disagreed == nobody }
+  claim @id == old @id
+
+  if owner != @id { return none }
+  if not @may_send() {
+    self = Board.quiet(@id, :listening)
+    return none
+  }
+
+  self = Board { id: @id, mode: :member, live: @live.plus(@id), agreed: nobody, disagreed: nobody }
+  Frame { live: @live }
+}
+
+// Takes in what the board heard in `owner`'s slot. A missed frame is none, like an empty slot.
+pub fn Board.end_slot(edit self, owner: BoardId, heard: Frame?) {
+  // Nothing that a board hears lets it rejoin early, since only its own slot changes its mode.
+  claim @id == old @id and @mode == old @mode
+
+  // A frame agrees just when it has the same list as the board, once the sender is on that.
+  claim if owner != @id and @mode != :restarting {
+    @agreed.has(owner) == (heard is some(frame) and frame.live == @live.plus(owner))
+      and @disagreed.has(owner) == (heard is some(frame) and frame.live != @live.plus(owner))
+      and @live.has(owner) == @agreed.has(owner)
+  }
+
+  // The slot changes no other board's count, and nobody else on a member's list.
+  claim @agreed.minus(owner) == (old @agreed).minus(owner)
+  claim @disagreed.minus(owner) == (old @disagreed).minus(owner)
+  claim if @mode == :member { @live.minus(owner) == (old @live).minus(owner) }
+
+  if owner == @id or @mode == :restarting { return }
+  @live = @live.minus(owner)
+  @agreed = @agreed.minus(owner)
+  @disagreed = @disagreed.minus(owner)
+  frame = heard else return
+
+  // A listener's first frame tells it about the boards whose slots it hasn't listened to yet.
+  if @mode == :listening and @live == nobody and @disagreed == nobody {
+    @live = frame.live.intersection(Roster.between(owner, @id))
+  }
+
+  if frame.live == @live.plus(owner) {
+    @live = frame.live
+    @agreed = @agreed.plus(owner)
+  } else {
+    @disagreed = @disagreed.plus(owner)
+  }
+}

@@ -1,0 +1,85 @@
+import ./roster { everyone }
+
+fn frame_of(ids: [BoardId]) -> Frame { Frame { live: Roster.of(ids) } }
+
+const full = Frame { live: everyone }
+const no_boiler = frame_of([:pump, :grinder, :panel])
+
+// Has the boiler hear the other three slots, and returns what it then sends in its own.
+fn Board.play_round(edit self, pump: Frame?, grinder: Frame?, panel: Frame?) -> Frame? {
+  for (owner, heard) in [(BoardId.pump, pump), (BoardId.grinder, grinder), (BoardId.panel, panel)] {
+    expect @begin_slot(owner) is none
+    @end_slot(owner, heard)
+  }
+
+  sent = @begin_slot(:boiler)
+  @end_slot(:boiler, sent)
+  sent
+}
+
+fn listening_boiler() -> Board { Board.quiet(:boiler, :listening) }
+
+fn member_boiler() -> Board {
+  Board { id: :boiler, mode: :member, live: everyone, agreed: nobody, disagreed: nobody }
+}
+
+test "a board that everyone agrees with keeps sending" {
+  var board = member_boiler()
+  expect board.play_round(full, full, full) == full
+}
+
+test "a sender that's silent or disagrees leaves the list" {
+  var board = member_boiler()
+  no_pump = frame_of([:boiler, :grinder, :panel])
+  expect board.play_round(each(none, no_boiler), no_pump, no_pump) == no_pump
+}
+
+test "its own frame breaks what would be a tie among the others" {
+  var board = member_boiler()
+  expect board.play_round(full, no_boiler, none) == frame_of([:boiler, :pump])
+}
+
+test "a tie silences a board" {
+  var board = member_boiler()
+  expect board.play_round(full, no_boiler, no_boiler) is none
+  expect board == listening_boiler()
+}
+
+test "a board that hears nothing carries on alone" {
+  var board = member_boiler()
+  expect board.play_round(none, none, none) == frame_of([:boiler])
+}
+
+test "an outvoted board listens for a round, and rejoins" {
+  var board = member_boiler()
+  expect board.play_round(no_boiler, no_boiler, no_boiler) is none
+  expect board.play_round(no_boiler, no_boiler, no_boiler) == full
+}
+
+test "a reset board lets its first slot pass, whatever it has heard" {
+  var board = Board.new(:boiler)
+  expect board.play_round(no_boiler, no_boiler, no_boiler) is none
+  expect board.play_round(no_boiler, no_boiler, no_boiler) == full
+}
+
+test "a listener drops a board that it was told about, if that board's slot is empty" {
+  var board = listening_boiler()
+  sent = board.play_round(no_boiler, none, frame_of([:pump, :panel]))
+  expect sent == frame_of([:boiler, :pump, :panel])
+}
+
+test "a listener that missed a frame which the others heard stays quiet" {
+  var board = listening_boiler()
+  expect board.play_round(none, no_boiler, no_boiler) is none
+}
+
+test "a listener that first hears the minority stays quiet" {
+  var board = listening_boiler()
+  pair = frame_of([:grinder, :panel])
+  expect board.play_round(frame_of([:pump]), pair, pair) is none
+}
+
+test "a listener on an empty bus starts it" {
+  var board = listening_boiler()
+  expect board.play_round(none, none, none) == frame_of([:boiler])
+}
