@@ -1,0 +1,30 @@
+// The menu, and the rule for which drinks a board may start.
+import ./board { Board }
+import ./roster { Roster, nobody }
+
+pub table Drink | letter: Str | needs: Roster {
+  espresso      | "e"         | Roster.of([:boiler, :pump, :grinder, :panel])
+  tea           | "t"         | Roster.of([:boiler, :pump, :panel])
+  milk          | "m"         | Roster.of([:boiler, :panel])
+  water         | "w"         | Roster.of([:pump, :panel])
+}
+
+pub type Refusal =
+  | quiet            // The board isn't sending, so nobody has confirmed its list.
+  | missing(Roster)  // The drink needs these boards, which aren't on the list.
+
+// Returns why the board refuses to start the drink, or none if it starts it.
+pub fn refusal(board: Board, drink: Drink) -> Refusal? {
+  // A board starts a drink just when it's sending, and has every required board on its list.
+  claim (result is none)
+    == (board.mode == :member and drink.needs.ids().all(id => board.live.has(id)))
+
+  // A board that's on its own, perhaps because it's deaf, starts nothing.
+  claim if board.live.size() <= 1 { result is not none }
+
+  if board.mode != :member { return :quiet }
+  missing = drink.needs.difference(board.live)
+  if missing == nobody { none } else { :missing(missing) }
+}
+
+pub fn is_available(board: Board, drink: Drink) -> Bool { refusal(board, drink) is none }
