@@ -1,0 +1,58 @@
+// The simulated network: four boards on one wire, run a slot at a time.
+import ./board { Board, Frame }
+import ./roster { BoardId, Roster, nobody }
+
+// What goes wrong in one slot.
+pub data Faults {
+  missed_by: Roster = nobody,  // These boards don't hear the slot's frame.
+  reset: Roster = nobody,      // These boards are down for the slot, and lose all that they knew.
+}
+
+// Once the faults stop, all four boards are back within this many slots.
+pub const recovery_slots = 12
+
+pub type Bus {
+  boards: [Board; 4],
+  pub readonly owner: BoardId,  // whose slot is next
+}
+  claim @boards[0].id == :boiler and @boards[1].id == :pump
+  claim @boards[2].id == :grinder and @boards[3].id == :panel
+
+// Returns a machine that has just been switched on.
+pub fn Bus.cold() -> Bus {
+  boards = [Board.new(:boiler), Board.new(:pump), Board.new(:grinder), Board.new(:panel)]
+  Bus { boards, owner: :boiler }
+}
+
+// Returns a machine that has been running without faults, at the start of a round.
+pub fn Bus.warm() -> Bus {
+  var bus = Bus.cold()
+  for _ in 0..recovery_slots { _ = bus.run_slot(Faults {}) }
+  bus
+}
+
+pub fn Bus.board(self, id: BoardId) -> Board { @boards[Int(id)] }
+
+// Runs the next slot, and returns the frame that was on the wire. Every board gets the chance to
+// send, so it's the boards that keep to their slots, and not the wire that makes them.
+pub fn Bus.run_slot(edit self, faults: Faults) -> Frame? {
+  // No two boards talk at once.
+  claim never panics
+
+  var wire: Frame? = none
+  for edit board in @boards {
+    if faults.reset.has(board.id) {
+      board = Board.new(board.id)
+    } else if board.begin_slot(@owner) is some(frame) {
+      if wire is not none { panic("two boards sent in one slot") }
+      wire = frame
+    }
+  }
+
+  for edit board in @boards {
+    board.end_slot(@owner, if faults.missed_by.has(board.id) { none } else { wire })
+  }
+
+  @owner = @owner.next()
+  wire
+}
