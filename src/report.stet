@@ -1,0 +1,40 @@
+// The text of the table that the command prints.
+import ./board { Board, Frame }
+import ./bus { Bus }
+import ./drinks { Drink }
+import ./roster { BoardId }
+
+// Returns the key and the column titles.
+pub fn heading() -> Text {
+  boards = BoardId.all.map(id => "{id.letter} {id.name}").join(", ")
+  menu = Drink.all.map(drink => "{drink.letter} {drink.name}").join(", ")
+  "Each board shows its list, agreeing:disagreeing frames and drinks after the slot.\n"
+    + "Lists: {boards}. Drinks: {menu}.\n\n"
+    + columns("slot", "owner", "frame", BoardId.all.map(id => "{id.name}"))
+}
+
+// Returns the line for one slot, given the bus after it.
+pub fn row(slot: Int, owner: BoardId, wire: Frame?, bus: Bus) -> Text {
+  sent = if wire is some(frame) { frame.live.letters() } else { "none" }
+  columns("{slot}", owner.name, sent, BoardId.all.map(id => cell(bus.board(id))))
+}
+
+fn columns(slot: Str, owner: Str, frame: Str, cells: [Text]) -> Text {
+  boards = cells.map(text => text.pad_end(16)).join("")
+  "{slot.pad_start(4)}  {owner.pad_end(9)}{frame.pad_end(7)}{boards.trim_end()}\n"
+}
+
+fn cell(board: Board) -> Text {
+  view = "{board.live.letters()} {board.agreeing()}:{board.disagreeing()}"
+  match board.mode {
+    :restarting => "restarting"
+    :listening => "{view} quiet"
+    :member => "{view} {drink_letters(board)}"
+  }
+}
+
+fn drink_letters(board: Board) -> Text {
+  Drink.all
+    .map(drink => if drinks.is_available(board, drink) { drink.letter } else { "-" })
+    .join("")
+}
