@@ -3,6 +3,7 @@ import cli
 import io
 import ./bus { Bus, Faults }
 import ./report
+import ./script { Spell }
 
 type SlotCount = Int where it >= 1, "must be at least 1"
 
@@ -10,17 +11,30 @@ type SlotCount = Int where it >= 1, "must be at least 1"
 data Options {
   slots: SlotCount = 20,  // how many slots to run
   cold: Bool,             // start with the machine just switched on, and not already running
+  misses: List<Spell>,    // these boards hear nothing in these slots, as in pump,panel@4 or all@4-7
+  resets: List<Spell>,    // these boards are reset, and stay down through these slots
 }
+  where misses.all(spell => spell.first < slots), "a --miss is after the last slot: raise --slots",
+    resets.all(spell => spell.first < slots), "a --reset is after the last slot: raise --slots"
 
-Options is cli.Cli { slots as "-n --slots N" }
+Options is cli.Cli {
+  slots as "-n --slots N", misses as "--miss BOARDS@SLOTS", resets as "--reset BOARDS@SLOTS"
+}
 
 fn simulate_bus(options: Options, print: fn([u8]) fails io.Error) {
   var bus = if options.cold { Bus.cold() } else { Bus.warm() }
   print(report.heading())
   for slot in 0..options.slots {
-    owner = bus.owner
-    wire = bus.run_slot(Faults {})
-    print(report.row(slot, owner, wire, bus))
+    faults = Faults {
+      missed_by: script.boards_at(options.misses, slot),
+      reset: script.boards_at(options.resets, slot),
+    }
+
+    before = bus
+    wire = bus.run_slot(faults)
+    print(report.row(slot, before.owner, wire, bus))
+    print(report.fault_notes(before, faults, wire))
+    print(report.vote_note(before.board(before.owner), bus.board(before.owner)))
   }
 }
 

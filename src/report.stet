@@ -1,6 +1,6 @@
 // The text of the table that the command prints.
 import ./board { Board, Frame }
-import ./bus { Bus }
+import ./bus { Bus, Faults }
 import ./drinks { Drink }
 import ./roster { BoardId }
 
@@ -18,6 +18,35 @@ pub fn row(slot: Int, owner: BoardId, wire: Frame?, bus: Bus) -> Text {
   sent = if wire is some(frame) { frame.live.letters() } else { "none" }
   columns("{slot}", owner.name, sent, BoardId.all.map(id => cell(bus.board(id))))
 }
+
+// Returns a line for each fault that made a difference, given the bus before the slot.
+pub fn fault_notes(before: Bus, faults: Faults, wire: Frame?) -> Text {
+  var notes = ""
+  for id in BoardId.all {
+    if before.board(id).mode == :restarting { continue }
+    if faults.reset.has(id) {
+      notes += note("{id.name} is reset")
+    } else if faults.missed_by.has(id) and wire is not none and id != before.owner {
+      notes += note("{id.name} misses the frame")
+    }
+  }
+
+  notes
+}
+
+// Returns a line if the slot's owner joined the bus or lost its vote, and otherwise nothing.
+pub fn vote_note(before: Board, after: Board) -> Text {
+  name = before.id.name
+  vote = "{before.agreeing()} agreeing, {before.disagreeing()} disagreeing"
+  match (before.mode, after.mode) {
+    (:member, :listening) => note("{name} goes quiet: {vote}")
+    (:listening, :listening) => note("{name} stays quiet: {vote}")
+    (:listening, :member) => note("{name} joins: {vote}")
+    else => ""
+  }
+}
+
+fn note(text: Str) -> Text { "      * {text}\n" }
 
 fn columns(slot: Str, owner: Str, frame: Str, cells: [Text]) -> Text {
   boards = cells.map(text => text.pad_end(16)).join("")

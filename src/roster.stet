@@ -53,6 +53,8 @@ pub fn Roster.plus(self, id: BoardId) -> Roster { Roster { bits: @bits | id.bit 
 
 pub fn Roster.minus(self, id: BoardId) -> Roster { Roster { bits: @bits & ~id.bit } }
 
+pub fn Roster.union(self, other: Roster) -> Roster { Roster { bits: @bits | other.bits } }
+
 pub fn Roster.intersection(self, other: Roster) -> Roster { Roster { bits: @bits & other.bits } }
 
 pub fn Roster.difference(self, other: Roster) -> Roster { Roster { bits: @bits & ~other.bits } }

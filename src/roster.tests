@@ -4,6 +4,7 @@ test "a roster behaves as a set of boards" (left: List<BoardId>, right: List<Boa
   expect a.size() == Set.of(left).size
   for id in BoardId.all {
     expect a.has(id) == left.has(id)
+    expect a.union(b).has(id) == (left.has(id) or right.has(id))
     expect a.intersection(b).has(id) == (left.has(id) and right.has(id))
     expect a.difference(b).has(id) == (left.has(id) and not right.has(id))
     expect a.minus(id) == Roster.of(left.filter(other => other != id))

@@ -1,0 +1,46 @@
+// Events that the user schedules on the command line.
+import ./roster { BoardId, Roster, everyone, nobody }
+
+pub type Slot = Int where it >= 0
+
+// Some boards over a run of slots, as in "pump@5", "pump,grinder@4-11" or "all@0".
+pub data Spell { boards: Roster, first: Slot, last: Slot } where boards != nobody, first <= last
+
+pub Spell is Shown {
+  fn text(self) -> Text {
+    "{@boards.ids().map(id => id.name).join(",")}@{@first}-{@last}"
+  }
+}
+
+pub Spell is FromText {
+  misfit = "must be boards and slots, such as pump@5, boiler,grinder@4-11 or all@0"
+
+  fn read(text: Str) -> Spell? {
+    (names, slots) = text.cut('@')
+    boards = try parse_boards(names)
+    (from, to) = (try slots).cut('-')
+    first = try parse_slot(from)
+    last = try parse_slot(to else from)
+    if first > last or boards == nobody { return none }
+    Spell { boards, first, last }
+  }
+}
+
+fn parse_boards(names: Str) -> Roster? {
+  if names == "all" { return everyone }
+  var boards = nobody
+  for name in names.split(',') { boards = boards.plus(try BoardId.from_name(name)) }
+  boards
+}
+
+fn parse_slot(digits: Str) -> Slot? { Slot.of(try digits.parse_digits(10)) }
+
+// Returns the boards that any of the spells has in this slot.
+pub fn boards_at(spells: [Spell], slot: Slot) -> Roster {
+  var boards = nobody
+  for spell in spells {
+    if spell.first <= slot <= spell.last { boards = boards.union(spell.boards) }
+  }
+
+  boards
+}

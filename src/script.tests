@@ -1,0 +1,18 @@
+expect Spell.read("pump@5") == Spell { boards: Roster.only(:pump), first: 5, last: 5 }
+expect Spell.read("all@0-7") == Spell { boards: everyone, first: 0, last: 7 }
+expect Spell.read("panel,boiler@3-3")?.boards == Roster.of([:boiler, :panel])
+
+test "a spell reads back from its text" (spell: Spell) { expect Spell.read("{spell}") == spell }
+
+test "a malformed spell is refused" {
+  bad_boards = ["", "@1", "kettle@1", "pump,@1", "all,pump@1"]
+  bad_slots = ["pump", "pump@", "pump@-1", "pump@+1", "pump@3-", "pump@3-2", "pump@1-2-3"]
+  too_large = ["pump@9223372036854775808", "pump@0-99999999999999999999"]
+  for text in bad_boards[..] + bad_slots + too_large { expect Spell.read(text) is none }
+}
+
+test "spells include both ends, and may overlap or be out of order" {
+  spells = ["panel@2-3", "pump@1-2", "pump@2"].filter_map(text => Spell.read(text))
+  lists = [0, 1, 2, 3, 4].map(slot => boards_at(spells, slot).letters())
+  expect lists == ["----", "-P--", "-P-N", "---N", "----"]
+}
