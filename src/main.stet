@@ -3,7 +3,7 @@ import cli
 import io
 import ./bus { Bus, Faults }
 import ./report
-import ./script { Spell }
+import ./script { Order, Spell }
 
 type SlotCount = Int where it >= 1, "must be at least 1"
 
@@ -13,12 +13,17 @@ data Options {
   cold: Bool,             // start with the machine just switched on, and not already running
   misses: List<Spell>,    // these boards hear nothing in these slots, as in pump,panel@4 or all@4-7
   resets: List<Spell>,    // these boards are reset, and stay down through these slots
+  orders: List<Order>,    // ask the panel for a drink at the end of a slot, as in espresso@5
 }
   where misses.all(spell => spell.first < slots), "a --miss is after the last slot: raise --slots",
-    resets.all(spell => spell.first < slots), "a --reset is after the last slot: raise --slots"
+    resets.all(spell => spell.first < slots), "a --reset is after the last slot: raise --slots",
+    orders.all(order => order.slot < slots), "an --order is after the last slot: raise --slots"
 
 Options is cli.Cli {
-  slots as "-n --slots N", misses as "--miss BOARDS@SLOTS", resets as "--reset BOARDS@SLOTS"
+  slots as "-n --slots N"
+  misses as "--miss BOARDS@SLOTS"
+  resets as "--reset BOARDS@SLOTS"
+  orders as "--order DRINK@SLOT"
 }
 
 fn simulate_bus(options: Options, print: fn([u8]) fails io.Error) {
@@ -35,6 +40,9 @@ fn simulate_bus(options: Options, print: fn([u8]) fails io.Error) {
     print(report.row(slot, before.owner, wire, bus))
     print(report.fault_notes(before, faults, wire))
     print(report.vote_note(before.board(before.owner), bus.board(before.owner)))
+    for order in options.orders {
+      if order.slot == slot { print(report.order_note(bus.board(:panel), order.drink)) }
+    }
   }
 }
 

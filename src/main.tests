@@ -102,11 +102,28 @@ test "a board can't miss its own frame, or an empty slot" with scenarios {
   })
 }
 
-test "a fault that's malformed or would never happen is refused" with scenarios {
+test "the panel starts a drink only if its boards are on the list" with scenarios {
+  with_tool(() => {
+    orders = "--order milk@5 --order espresso@5 --order tea@0"
+    expect notes("-n 6 --reset pump,grinder@1-5 {orders}") == [
+      "panel starts tea",
+      "pump is reset",
+      "grinder is reset",
+      "panel starts milk",
+      "panel refuses espresso: missing pump, grinder",
+    ]
+
+    expect notes("-n 4 --cold --order water@3") == ["panel refuses water: it's off the bus"]
+  })
+}
+
+test "an event that's malformed or would never happen is refused" with scenarios {
   with_tool(() => {
     expect complaint("--miss kettle@1").contains("--miss must be boards and slots")
     expect complaint("--miss pump@20").contains("a --miss is after the last slot")
     expect complaint("-n 5 --reset pump@5-6").contains("a --reset is after the last slot")
+    expect complaint("--order cocoa@1").contains("--order must be espresso, tea, milk or water")
+    expect complaint("--order tea@20").contains("an --order is after the last slot")
   })
 }
 

@@ -46,6 +46,19 @@ pub fn vote_note(before: Board, after: Board) -> Text {
   }
 }
 
+// Returns a line that says whether the board starts the drink.
+pub fn order_note(board: Board, drink: Drink) -> Text {
+  name = board.id.name
+  match drinks.refusal(board, drink) {
+    none => note("{name} starts {drink.name}")
+    some(:quiet) => note("{name} refuses {drink.name}: it's off the bus")
+    some(:missing(boards)) => {
+      names = boards.ids().map(id => id.name).join(", ")
+      note("{name} refuses {drink.name}: missing {names}")
+    }
+  }
+}
+
 fn note(text: Str) -> Text { "      * {text}\n" }
 
 fn columns(slot: Str, owner: Str, frame: Str, cells: [Text]) -> Text {

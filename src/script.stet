@@ -1,4 +1,5 @@
 // Events that the user schedules on the command line.
+import ./drinks { Drink }
 import ./roster { BoardId, Roster, everyone, nobody }
 
 pub type Slot = Int where it >= 0
@@ -23,6 +24,22 @@ pub Spell is FromText {
     last = try parse_slot(to else from)
     if first > last or boards == nobody { return none }
     Spell { boards, first, last }
+  }
+}
+
+// A press of a drink's button at the end of a slot, as in "espresso@5".
+pub data Order { drink: Drink, slot: Slot }
+
+pub Order is Shown {
+  fn text(self) -> Text { "{@drink.name}@{@slot}" }
+}
+
+pub Order is FromText {
+  misfit = "must be espresso, tea, milk or water, and a slot, such as tea@5"
+
+  fn read(text: Str) -> Order? {
+    (name, slot) = text.cut('@')
+    Order { drink: try Drink.from_name(name), slot: try parse_slot(try slot) }
   }
 }
 

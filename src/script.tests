@@ -16,3 +16,8 @@ test "spells include both ends, and may overlap or be out of order" {
   lists = [0, 1, 2, 3, 4].map(slot => boards_at(spells, slot).letters())
   expect lists == ["----", "-P--", "-P-N", "---N", "----"]
 }
+
+expect Order.read("tea@5") == Order { drink: :tea, slot: 5 }
+expect Order.read(each("", "tea", "tea@", "tea@1-2", "cocoa@1")) is none
+
+test "an order reads back from its text" (order: Order) { expect Order.read("{order}") == order }
