@@ -2,6 +2,7 @@
 import cli
 import io
 import ./bus { Bus, Faults }
+import ./noise { Chance, Noise }
 import ./report
 import ./script { Order, Spell }
 
@@ -10,10 +11,13 @@ type SlotCount = Int where it >= 1, "must be at least 1"
 // Simulates how an espresso machine's boards agree on which of them are working.
 data Options {
   slots: SlotCount = 20,  // how many slots to run
-  cold: Bool,             // start with the machine just switched on, and not already running
-  misses: List<Spell>,    // these boards hear nothing in these slots, as in pump,panel@4 or all@4-7
-  resets: List<Spell>,    // these boards are reset, and stay down through these slots
-  orders: List<Order>,    // ask the panel for a drink at the end of a slot, as in espresso@5
+  cold: Bool,  // start with the machine just switched on, and not already running
+  misses: List<Spell>,  // these boards hear nothing in these slots, as in pump,panel@4 or all@4-7
+  resets: List<Spell>,  // these boards are reset, and stay down through these slots
+  orders: List<Order>,  // ask the panel for a drink at the end of a slot, as in espresso@5
+  miss_rate: Chance = 0.0,  // the chance that each board misses each frame
+  reset_rate: Chance = 0.0,  // the chance that each board is reset in each slot
+  seed: Int = 1,  // chooses the random faults
 }
   where misses.all(spell => spell.first < slots), "a --miss is after the last slot: raise --slots",
     resets.all(spell => spell.first < slots), "a --reset is after the last slot: raise --slots",
@@ -24,15 +28,19 @@ Options is cli.Cli {
   misses as "--miss BOARDS@SLOTS"
   resets as "--reset BOARDS@SLOTS"
   orders as "--order DRINK@SLOT"
+  miss_rate as "--miss-rate P"
+  reset_rate as "--reset-rate P"
 }
 
 fn simulate_bus(options: Options, print: fn([u8]) fails io.Error) {
   var bus = if options.cold { Bus.cold() } else { Bus.warm() }
+  var noise = Noise.new(options.miss_rate, options.reset_rate, options.seed)
   print(report.heading())
   for slot in 0..options.slots {
+    drawn = noise.next_faults()
     faults = Faults {
-      missed_by: script.boards_at(options.misses, slot),
-      reset: script.boards_at(options.resets, slot),
+      missed_by: script.boards_at(options.misses, slot).union(drawn.missed_by),
+      reset: script.boards_at(options.resets, slot).union(drawn.reset),
     }
 
     before = bus

@@ -127,6 +127,24 @@ test "an event that's malformed or would never happen is refused" with scenarios
   })
 }
 
+test "random faults follow the seed, and add to the scheduled ones" with scenarios {
+  with_tool(() => {
+    noisy = "--miss-rate 0.2 --reset-rate 0.05"
+    expect rows("{noisy} --seed 7") == rows("{noisy} --seed 7")
+    expect rows("{noisy} --seed 7") != rows("{noisy} --seed 8")
+    expect rows("--miss-rate 1 --reset pump@2") == rows("--miss all@0-19 --reset pump@2")
+    expect rows("--reset-rate 1") == rows("--reset all@0-19")
+  })
+}
+
+test "a rate has to be from 0 to 1" with scenarios {
+  with_tool(() => {
+    expect complaint("--miss-rate 1.5").contains("--miss-rate: must be from 0 to 1")
+    expect complaint("--reset-rate -0.1").contains("--reset-rate: must be from 0 to 1")
+    expect complaint("--miss-rate nan").contains("--miss-rate")
+  })
+}
+
 test "a run needs at least one slot" with scenarios {
   with_tool(() => {
     expect complaint("--slots 0") == "bus: --slots: must be at least 1 (see --help)"
