@@ -18,7 +18,8 @@
 4. A board never starts a drink that needs a board which is missing from its list.
 5. No drink is started that counts on a board which was silent in its last slot.
 6. One board missing one frame silences that board, and nobody else.
-7. Once the faults stop, all four boards are back, with the same full list, within three rounds.
+7. Once the faults stop, the boards that are sending have the same list within two rounds, and all
+   four are back within three.
 
 ## Other rules
 - A frame agrees if its list is the receiver's list with the sender added. A sender whose frame
