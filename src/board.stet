@@ -21,6 +21,7 @@ pub type Board {
 }
   // A board is on its own list only while it's sending.
   claim @live.has(@id) == (@mode == :member)
+  claim if @mode == :restarting { @live == nobody }
   // No frame is counted twice, and every board that it counts as agreeing is on its list.
   claim not @agreed.has(@id) and not @disagreed.has(@id)
   claim @agreed.difference(@live) == nobody and @disagreed.intersection(@live) == nobody
@@ -88,6 +89,15 @@ pub fn Board.end_slot(edit self, owner: BoardId, heard: Frame?) {
   claim @disagreed.minus(owner) == (old @disagreed).minus(owner)
   claim if @mode == :member { @live.minus(owner) == (old @live).minus(owner) }
 
+  // A listener's list gains only the sender, and boards whose slots come before its own.
+  claim every other: BoardId {
+    if other != owner and @live.has(other) and not (old @live).has(other) {
+      @mode == :listening and owner.next().slots_until(other) < owner.next().slots_until(@id)
+    }
+  }
+
+  claim if owner == @id or @mode == :restarting { self == old self }
+
   if owner == @id or @mode == :restarting { return }
   @live = @live.minus(owner)
   @agreed = @agreed.minus(owner)
@@ -97,6 +107,11 @@ pub fn Board.end_slot(edit self, owner: BoardId, heard: Frame?) {
   // A listener's first frame tells it about the boards whose slots it hasn't listened to yet.
   if @mode == :listening and @live == nobody and @disagreed == nobody {
     @live = frame.live.intersection(Roster.between(owner, @id))
+
+    // This step keeps the proof of what a listener's list gains quick.
+    prove every other: BoardId {
+      if @live.has(other) { Roster.between(owner, @id).has(other) }
+    }
   }
 
   if frame.live == @live.plus(owner) {

@@ -18,6 +18,11 @@ pub fn BoardId.next(self) -> BoardId {
   }
 }
 
+// Returns how many slots after this board's the other one's comes, from 0 to 3.
+pub spec fn BoardId.slots_until(self, other: BoardId) -> Int {
+  if Int(other) >= Int(self) { Int(other) - Int(self) } else { Int(other) + 4 - Int(self) }
+}
+
 type Bits = u8 where it < 16
 
 // A set of boards, with a bit for each, as it travels in a frame.
@@ -36,6 +41,10 @@ pub fn Roster.of(ids: [BoardId]) -> Roster {
 
 // Returns the boards whose slots come after `first`'s and before `last`'s next one.
 pub fn Roster.between(first: BoardId, last: BoardId) -> Roster {
+  claim every id: BoardId {
+    result.has(id) == (first.next().slots_until(id) < first.next().slots_until(last))
+  }
+
   var roster = nobody, id = first.next()
   for _ in 0..3 {
     if id != last {
