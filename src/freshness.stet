@@ -37,10 +37,6 @@ pub fn a_slot_keeps_it_fresh(
       and owner.next().slots_until(last.peer) < owner.next().slots_until(board.id)
   }
 
-  prove if last.peer != owner and owner.slots_until(last.peer) < owner.slots_until(board.id) {
-    owner != board.id and owner.next().slots_until(last.peer) < owner.next().slots_until(board.id)
-  }
-
   had_frame = if owner == board.id { sent is not none } else { heard is not none }
   now = if owner == last.peer { LastSlot { peer: owner, had_frame } } else { last }
   proof_only(is_fresh(board, owner.next(), now))
