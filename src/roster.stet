@@ -10,6 +10,8 @@ pub table BoardId | letter: Str | bit: u8 {
 
 // Returns the board whose slot follows this one's.
 pub fn BoardId.next(self) -> BoardId {
+  claim Int(result) == (Int(self) + 1) % 4
+
   match self {
     :boiler => :pump
     :pump => :grinder
@@ -58,15 +60,27 @@ pub fn Roster.between(first: BoardId, last: BoardId) -> Roster {
 
 pub fn Roster.has(self, id: BoardId) -> Bool { @bits & id.bit != 0 }
 
-pub fn Roster.plus(self, id: BoardId) -> Roster { Roster { bits: @bits | id.bit } }
+pub fn Roster.plus(self, id: BoardId) -> Roster {
+  claim every other: BoardId { result.has(other) == (@has(other) or other == id) }
 
-pub fn Roster.minus(self, id: BoardId) -> Roster { Roster { bits: @bits & ~id.bit } }
+  Roster { bits: @bits | id.bit }
+}
+
+pub fn Roster.minus(self, id: BoardId) -> Roster {
+  claim every other: BoardId { result.has(other) == (@has(other) and other != id) }
+
+  Roster { bits: @bits & ~id.bit }
+}
 
 pub fn Roster.union(self, other: Roster) -> Roster { Roster { bits: @bits | other.bits } }
 
 pub fn Roster.intersection(self, other: Roster) -> Roster { Roster { bits: @bits & other.bits } }
 
-pub fn Roster.difference(self, other: Roster) -> Roster { Roster { bits: @bits & ~other.bits } }
+pub fn Roster.difference(self, other: Roster) -> Roster {
+  claim every id: BoardId { result.has(id) == (@has(id) and not other.has(id)) }
+
+  Roster { bits: @bits & ~other.bits }
+}
 
 pub fn Roster.size(self) -> Int {
   claim result == BoardId.all.count(id => @has(id))
