@@ -4,7 +4,8 @@
 - **Does a missed frame count against anyone?** Here it looks like an empty slot: the sender leaves
   the list, and neither count moves. So a board that hears nothing at all wins its vote 1 to 0 and
   keeps sending, with only itself on its list. It can't tell deafness from being the first one
-  powered on. The others don't list it, and it can start no drink.
+  powered on. The others don't list it, and it can start no drink. But its frames count against
+  them, so two deaf boards can keep silencing the two that hear.
 - **Which boards does each drink need?** The spec names no drinks, so the menu is made up. Every
   drink needs the panel, which has the stop button, and at least one other board.
 - **How does a board know whose slot it is?** The boards are taken to share a slot clock that
@@ -17,7 +18,7 @@
 3. A board that went quiet or was reset listens for a whole round before it sends again.
 4. A board never starts a drink that needs a board which is missing from its list.
 5. No drink is started that counts on a board which was silent in its last slot.
-6. One board missing one frame silences that board, and nobody else.
+6. On a healthy bus, one board missing one frame silences that board, and nobody else.
 7. Once the faults stop, the boards that are sending have the same list within two rounds, and all
    four are back within three.
 
@@ -30,3 +31,5 @@
   are still to come, and then checks each of those in its slot.
 - A listening board that hears nobody for a round starts the bus alone. That is how a cold start
   works.
+- A quiet board refuses every drink, since nobody has confirmed its list.
+- Starting a drink takes no time and changes nothing, so a board that fails later doesn't stop it.

@@ -9,7 +9,7 @@ pub data Faults {
 }
 
 // Once the faults stop, all four boards are back within this many slots.
-pub const recovery_slots = 12
+const recovery_slots = 12
 
 pub type Bus {
   boards: [Board; 4],
