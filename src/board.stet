@@ -27,7 +27,11 @@ pub type Board {
   claim @agreed.difference(@live) == nobody and @disagreed.intersection(@live) == nobody
 
 // Returns a board that has just been powered on or reset, and remembers nothing.
-pub fn Board.new(id: BoardId) -> Board { Board.quiet(id, :restarting) }
+pub fn Board.new(id: BoardId) -> Board {
+  claim result.id == id and result.mode == :restarting
+
+  Board.quiet(id, :restarting)
+}
 
 fn Board.quiet(id: BoardId, mode: Mode) -> Board {
   require mode != :member
