@@ -33,9 +33,17 @@ pub type Roster { bits: Bits }
 pub const nobody = Roster { bits: 0 }
 pub const everyone = Roster { bits: 15 }
 
-pub fn Roster.only(id: BoardId) -> Roster { Roster { bits: id.bit } }
+claim every id: BoardId { everyone.has(id) and not nobody.has(id) }
+
+pub fn Roster.only(id: BoardId) -> Roster {
+  claim every other: BoardId { result.has(other) == (other == id) }
+
+  Roster { bits: id.bit }
+}
 
 pub fn Roster.of(ids: [BoardId]) -> Roster {
+  claim every id: BoardId { result.has(id) == ids.has(id) }
+
   var roster = nobody
   for id in ids { roster = roster.plus(id) }
   roster
@@ -60,6 +68,11 @@ pub fn Roster.between(first: BoardId, last: BoardId) -> Roster {
 
 pub fn Roster.has(self, id: BoardId) -> Bool { @bits & id.bit != 0 }
 
+// The boards compare their lists with `==`, so that has to depend on nothing but who's on them.
+pub proof fn same_boards_are_equal(left: Roster, right: Roster) {
+  claim (left == right) == BoardId.all.all(id => left.has(id) == right.has(id))
+}
+
 pub fn Roster.plus(self, id: BoardId) -> Roster {
   claim every other: BoardId { result.has(other) == (@has(other) or other == id) }
 
@@ -72,9 +85,17 @@ pub fn Roster.minus(self, id: BoardId) -> Roster {
   Roster { bits: @bits & ~id.bit }
 }
 
-pub fn Roster.union(self, other: Roster) -> Roster { Roster { bits: @bits | other.bits } }
+pub fn Roster.union(self, other: Roster) -> Roster {
+  claim every id: BoardId { result.has(id) == (@has(id) or other.has(id)) }
 
-pub fn Roster.intersection(self, other: Roster) -> Roster { Roster { bits: @bits & other.bits } }
+  Roster { bits: @bits | other.bits }
+}
+
+pub fn Roster.intersection(self, other: Roster) -> Roster {
+  claim every id: BoardId { result.has(id) == (@has(id) and other.has(id)) }
+
+  Roster { bits: @bits & other.bits }
+}
 
 pub fn Roster.difference(self, other: Roster) -> Roster {
   claim every id: BoardId { result.has(id) == (@has(id) and not other.has(id)) }
@@ -89,7 +110,11 @@ pub fn Roster.size(self) -> Int {
 }
 
 // Returns the boards in slot order.
-pub fn Roster.ids(self) -> List<BoardId> { BoardId.all.filter(id => @has(id)) }
+pub fn Roster.ids(self) -> List<BoardId> {
+  claim every id: BoardId { result.has(id) == @has(id) }
+
+  BoardId.all.filter(id => @has(id))
+}
 
 // Returns a letter for each board that's in the set, and a dash for each that isn't, as in "BP-N".
 pub fn Roster.letters(self) -> Text {
