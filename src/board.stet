@@ -76,6 +76,14 @@ pub fn Board.begin_slot(edit self, owner: BoardId) -> Frame? {
   Frame { live: @live }
 }
 
+// Returns whether the board has neither counted a frame nor been told of a board, leaving `owner`
+// aside.
+pub spec fn Board.has_heard_nobody_but(self, owner: BoardId) -> Bool {
+  @live.minus(owner) == nobody
+    and @agreed.minus(owner) == nobody
+    and @disagreed.minus(owner) == nobody
+}
+
 // Takes in what the board heard in `owner`'s slot. A missed frame is none, like an empty slot.
 pub fn Board.end_slot(edit self, owner: BoardId, heard: Frame?) {
   // Nothing that a board hears lets it rejoin early, since only its own slot changes its mode.
@@ -92,6 +100,17 @@ pub fn Board.end_slot(edit self, owner: BoardId, heard: Frame?) {
   claim @agreed.minus(owner) == (old @agreed).minus(owner)
   claim @disagreed.minus(owner) == (old @disagreed).minus(owner)
   claim if @mode == :member { @live.minus(owner) == (old @live).minus(owner) }
+
+  // From the first frame that it counts, a listener takes the boards whose slots are still to come.
+  // It keeps each of them until that board's slot, and no later frame adds to them.
+  claim if owner != @id and @mode == :listening {
+    @live.minus(owner)
+      == if heard is some(frame) and (old self).has_heard_nobody_but(owner) {
+        frame.live.intersection(Roster.between(owner, @id))
+      } else {
+        (old @live).minus(owner)
+      }
+  }
 
   // A listener's list gains only the sender, and boards whose slots come before its own.
   claim every other: BoardId {

@@ -83,3 +83,20 @@ test "a listener on an empty bus starts it" {
   var board = listening_boiler()
   expect board.play_round(none, none, none) == frame_of([:boiler])
 }
+
+test "a listener takes the boards still to come from its first frame, and from no later one" {
+  var board = listening_boiler()
+  board.end_slot(:pump, frame_of([:pump, :panel]))
+  expect board.live == Roster.of([:pump, :panel])
+
+  // The panel stays on the list through a slot that's empty, or whose frame disagrees.
+  board.end_slot(:grinder, each(none, frame_of([:grinder]), full))
+  expect board.live == Roster.of([:pump, :panel])
+}
+
+test "a first frame that disagrees is still the listener's first" {
+  var board = listening_boiler()
+  board.end_slot(:pump, frame_of([:boiler, :pump]))
+  board.end_slot(:grinder, frame_of([:grinder, :panel]))
+  expect board.live == nobody and board.disagreed == Roster.of([:pump, :grinder])
+}
