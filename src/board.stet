@@ -29,6 +29,7 @@ pub type Board {
 // Returns a board that has just been powered on or reset, and remembers nothing.
 pub fn Board.new(id: BoardId) -> Board {
   claim result.id == id and result.mode == :restarting
+  claim result.live == nobody and result.agreed == nobody and result.disagreed == nobody
 
   Board.quiet(id, :restarting)
 }
@@ -143,4 +144,18 @@ pub fn Board.end_slot(edit self, owner: BoardId, heard: Frame?) {
   } else {
     @disagreed = @disagreed.plus(owner)
   }
+}
+
+// Returns the frame that the board would send if its slot began now.
+pub spec fn Board.next_frame(self) -> Frame? {
+  var board = self
+  board.begin_slot(@id)
+}
+
+// Returns the board as it is once it has been run for `owner`'s slot.
+pub spec fn Board.after_slot(self, owner: BoardId, heard: Frame?) -> Board {
+  var board = self
+  _ = board.begin_slot(owner)
+  board.end_slot(owner, heard)
+  board
 }

@@ -20,6 +20,8 @@ pub type Bus {
 
 // Returns a machine that has just been switched on.
 pub fn Bus.cold() -> Bus {
+  claim every id: BoardId { result.board(id) == Board.new(id) }
+
   boards = [Board.new(:boiler), Board.new(:pump), Board.new(:grinder), Board.new(:panel)]
   Bus { boards, owner: :boiler }
 }
@@ -31,13 +33,36 @@ pub fn Bus.warm() -> Bus {
   bus
 }
 
-pub fn Bus.board(self, id: BoardId) -> Board { @boards[Int(id)] }
+pub fn Bus.board(self, id: BoardId) -> Board {
+  claim result.id == id
+
+  @boards[Int(id)]
+}
 
 // Runs the next slot, and returns the frame that was on the wire. Every board gets the chance to
 // send, so it's the boards that keep to their slots, and not the wire that makes them.
 pub fn Bus.run_slot(edit self, faults: Faults) -> Frame? {
   // No two boards talk at once.
   claim never panics
+
+  // The slots come in order.
+  claim @owner == (old @owner).next()
+
+  // The frame on the wire is the owner's, and a board that's being reset sends nothing.
+  claim result
+    == if faults.reset.has(old @owner) { none } else { (old self).board(old @owner).next_frame() }
+
+  // A reset board forgets everything. Every other board is run once, and hears what's on the wire
+  // unless it misses the frame.
+  claim every id: BoardId {
+    @board(id)
+      == if faults.reset.has(id) {
+        Board.new(id)
+      } else {
+        heard = if faults.missed_by.has(id) { none } else { result }
+        (old self).board(id).after_slot(old @owner, heard)
+      }
+  }
 
   var wire: Frame? = none
   for edit board in @boards {

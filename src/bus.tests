@@ -49,3 +49,11 @@ test "a reset board lets one slot pass, and rejoins in its next" {
   expect traffic(Bus.warm(), [Faults { reset: Roster.only(:pump) }], 5)
     == "BPGN . B-GN B-GN B-GN BPGN"
 }
+
+test "a board that's reset in its own slot sends nothing, and forgets all that it knew" {
+  var bus = Bus.warm()
+  for _ in 0..each(0..4) { _ = bus.run_slot(Faults {}) }
+  owner = bus.owner
+  expect bus.run_slot(Faults { reset: Roster.only(owner) }) is none
+  expect bus.board(owner) == Bus.cold().board(owner)
+}
