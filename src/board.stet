@@ -159,3 +159,21 @@ pub spec fn Board.after_slot(self, owner: BoardId, heard: Frame?) -> Board {
   board.end_slot(owner, heard)
   board
 }
+
+// Just before `owner`'s slot, the board has counted only slots that have passed since its own. Of
+// those boards, it lists just the ones that agreed.
+pub spec fn Board.is_in_step(self, owner: BoardId) -> Bool {
+  opaque
+  passed = Roster.between(@id, owner)
+  @agreed == @live.intersection(passed) and @disagreed.difference(passed) == nobody
+}
+
+pub proof fn a_reset_board_is_in_step(id: BoardId, owner: BoardId) {
+  claim Board.new(id).is_in_step(owner)
+}
+
+pub proof fn a_slot_keeps_it_in_step(board: Board, owner: BoardId, heard: Frame?) {
+  require board.is_in_step(owner)
+
+  claim board.after_slot(owner, heard).is_in_step(owner.next())
+}

@@ -17,6 +17,8 @@ pub type Bus {
 }
   claim @boards[0].id == :boiler and @boards[1].id == :pump
   claim @boards[2].id == :grinder and @boards[3].id == :panel
+  // Each board has been run for every slot since its own.
+  claim every id: BoardId { @boards[Int(id)].is_in_step(@owner) }
 
 // Returns a machine that has just been switched on.
 pub fn Bus.cold() -> Bus {
@@ -34,7 +36,7 @@ pub fn Bus.warm() -> Bus {
 }
 
 pub fn Bus.board(self, id: BoardId) -> Board {
-  claim result.id == id
+  claim result.id == id and result.is_in_step(@owner)
 
   @boards[Int(id)]
 }
@@ -78,6 +80,25 @@ pub fn Bus.run_slot(edit self, faults: Faults) -> Frame? {
     board.end_slot(@owner, if faults.missed_by.has(board.id) { none } else { wire })
   }
 
+  prove every id: BoardId { @boards[Int(id)].is_in_step(@owner.next()) } by {
+    before = (old self).board(id)
+    heard = if faults.missed_by.has(id) { none } else { wire }
+    if faults.reset.has(id) {
+      prove @boards[Int(id)] == Board.new(id)
+      board.a_reset_board_is_in_step(id, @owner.next())
+    } else {
+      prove @boards[Int(id)] == before.after_slot(@owner, heard)
+      board.a_slot_keeps_it_in_step(before, @owner, heard)
+    }
+  }
+
   @owner = @owner.next()
   wire
+}
+
+// Returns the bus as it is after its next slot.
+pub spec fn Bus.after(self, faults: Faults) -> Bus {
+  var bus = self
+  _ = bus.run_slot(faults)
+  bus
 }
