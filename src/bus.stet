@@ -102,3 +102,9 @@ pub spec fn Bus.after(self, faults: Faults) -> Bus {
   _ = bus.run_slot(faults)
   bus
 }
+
+// Returns the frame that's on the wire in the next slot.
+pub spec fn Bus.next_frame(self, faults: Faults) -> Frame? {
+  var bus = self
+  bus.run_slot(faults)
+}
