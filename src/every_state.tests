@@ -4,14 +4,29 @@ import ./bus { Bus, Faults }
 import ./drinks { Drink }
 import ./roster { BoardId, Roster, everyone, nobody }
 
-// The bus, and what an onlooker on the wire knows: which boards sent a frame in their last slot.
-data World { bus: Bus, spoke: Roster }
+// The bus, and what an onlooker knows of it.
+data World {
+  bus: Bus,
+  spoke: Roster,              // the boards that sent a frame in their last slot
+  slots_to_listen: [Int; 4],  // how long each board has yet to listen before it may send
+}
 
 fn World.after(self, faults: Faults) -> World {
-  var bus = @bus
+  var bus = @bus, slots_to_listen = @slots_to_listen
   wire = bus.run_slot(faults)
   owner = @bus.owner
-  World { bus, spoke: if wire is none { @spoke.minus(owner) } else { @spoke.plus(owner) } }
+  if wire is not none {
+    expect slots_to_listen[Int(owner)] == 0 and not faults.reset.has(owner)
+  }
+
+  // A round of listening begins with the slot that a board lets pass, or the one after its reset.
+  if wire is none { slots_to_listen[Int(owner)] = 4 }
+  for at, id in BoardId.all {
+    slots_to_listen[at] = if faults.reset.has(id) { 4 } else { max(slots_to_listen[at] - 1, 0) }
+  }
+
+  spoke = if wire is none { @spoke.minus(owner) } else { @spoke.plus(owner) }
+  World { bus, spoke, slots_to_listen }
 }
 
 fn every_roster() -> List<Roster> {
@@ -28,7 +43,7 @@ fn every_fault() -> List<Faults> {
 // A warm start is a cold start and some calm slots, so its runs are among these.
 fn reachable_worlds() -> List<World> {
   all_faults = every_fault()
-  start = World { bus: Bus.cold(), spoke: nobody }
+  start = World { bus: Bus.cold(), spoke: nobody, slots_to_listen: [4; 4] }
   var seen = Set.of([start]), unvisited: List<World> = [start]
   while unvisited.pop() is some(world) {
     for faults in all_faults {
@@ -69,7 +84,7 @@ fn expect_recovery(take bus: Bus) {
   }
 }
 
-test "whatever the faults, no drink counts on a silent board, and the bus recovers" {
+test "whatever the faults, boards listen first, drinks need no silent board, and the bus recovers" {
   set_time_limit(120s)
   expect every_fault().size == 256
   worlds = reachable_worlds()
