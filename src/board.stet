@@ -146,6 +146,10 @@ pub fn Board.end_slot(edit self, owner: BoardId, heard: Frame?) {
   }
 }
 
+pub spec fn Board.has_counted(self, peer: BoardId) -> Bool {
+  @agreed.has(peer) or @disagreed.has(peer)
+}
+
 // Returns the frame that the board would send if its slot began now.
 pub spec fn Board.next_frame(self) -> Frame? {
   var board = self

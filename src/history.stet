@@ -1,5 +1,5 @@
 // Proves the rules that look back over earlier slots, for every run of the simulated bus.
-import ./board { Board, Mode }
+import ./board { Mode }
 import ./bus { Bus, Faults }
 import ./drinks { Drink }
 import ./freshness { LastSlot }
@@ -104,14 +104,10 @@ pub proof fn a_board_listens_before_it_rejoins(
 
   // Any sender has counted just the frames that reached it in the round before.
   claim if sends and peer != id {
-    has_counted(history.bus.board(id), peer) == history.heard.has(peer)
+    history.bus.board(id).has_counted(peer) == history.heard.has(peer)
   }
 
   every_run_keeps_listening(id, run, peer)
-}
-
-spec fn has_counted(board: Board, peer: BoardId) -> Bool {
-  board.agreed.has(peer) or board.disagreed.has(peer)
 }
 
 // The board has listened since its own slot, unless it's still waiting for that after a reset.
@@ -123,7 +119,7 @@ spec fn History.has_listened(self, peer: BoardId) -> Bool {
     and @slots_listened >= (if board.mode == :listening { 1 + slots_passed } else { 0 })
     and (board.mode == :restarting
       or not has_peer_passed
-      or has_counted(board, peer) == @heard.has(peer))
+      or board.has_counted(peer) == @heard.has(peer))
 }
 
 proof fn every_run_keeps_listening(id: BoardId, run: [Faults], peer: BoardId) {
@@ -151,9 +147,9 @@ proof fn a_slot_keeps_it_listening(history: History, faults: Faults, peer: Board
     prove now.mode == if wire is none { Mode.listening } else { Mode.member }
   } else {
     prove now.mode == before.mode
-    prove if peer != owner { has_counted(now, peer) == has_counted(before, peer) }
+    prove if peer != owner { now.has_counted(peer) == before.has_counted(peer) }
     prove if before.mode != :restarting {
-      has_counted(now, owner) == (wire is not none and not faults.missed_by.has(history.id))
+      now.has_counted(owner) == (wire is not none and not faults.missed_by.has(history.id))
     }
   }
 }
