@@ -142,6 +142,7 @@ proof fn a_slot_keeps_it_listening(history: History, faults: Faults, peer: Board
   before = history.bus.board(history.id)
   now = history.bus.after(faults).board(history.id)
   if faults.reset.has(history.id) {
+    // A reset starts the wait again.
     prove now.mode == :restarting
   } else if owner == history.id {
     prove now.mode == if wire is none { Mode.listening } else { Mode.member }

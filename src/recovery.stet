@@ -21,10 +21,7 @@ pub proof fn the_bus_recovers(start: Bus, slots: Int, id: BoardId) {
     stays_on_course(start, slots)
     if is_sending(bus, id) { one_group_is_left(bus, id) }
     if slots >= 12 {
-      prove every peer: BoardId { is_sending(bus, peer) } by {
-        prove is_recent(bus, peer, slots - 8)
-      }
-
+      prove every peer: BoardId { is_sending(bus, peer) }
       roster.same_boards_are_equal(senders(bus), everyone)
     }
   }
@@ -158,12 +155,9 @@ proof fn keeps_following(bus: Bus, slots: Int, id: BoardId) {
 
   if id != bus.owner {
     hears_the_slot(bus, id, id)
-    prove is_recent(bus, id, slots)
     prove is_following(bus.board(id))
     if bus.board(id).agreed != nobody {
       prove calm(bus).board(id).agreed.minus(bus.owner) == bus.board(id).agreed.minus(bus.owner)
-      prove bus.board(id).agreed.minus(bus.owner) == bus.board(id).agreed
-      prove calm(bus).board(id).agreed != nobody
     } else if bus.board(id).mode == :listening {
       first_frame_agrees(bus, slots, id)
     }
@@ -182,7 +176,6 @@ proof fn keeps_counting(bus: Bus, slots: Int, id: BoardId, peer: BoardId) {
     if peer == bus.owner {
       prove is_sending(calm(bus), peer) == (frame_of(bus) is not none)
     } else {
-      prove Roster.between(id, bus.owner).has(peer)
       hears_the_slot(bus, peer, peer)
     }
   }
@@ -196,7 +189,6 @@ proof fn keeps_sharing(bus: Bus, slots: Int, id: BoardId, peer: BoardId) {
   if id != peer and calm(bus).board(id).live.has(peer) {
     if peer == bus.owner {
       listing_is_agreeing(bus.board(id), peer, frame_of(bus))
-      prove if frame_of(bus) is some(frame) { calm(bus).board(peer).live == frame.live }
     } else {
       prove is_recent(bus, peer, slots)
       prove shares_list(bus, id, peer) and shares_list(bus, bus.owner, peer)
@@ -205,7 +197,6 @@ proof fn keeps_sharing(bus: Bus, slots: Int, id: BoardId, peer: BoardId) {
         prove is_recent(bus, id, slots)
         hears_the_slot(bus, id, peer)
         prove bus.board(id).agreed.minus(bus.owner) == nobody
-        prove bus.board(id).agreed == nobody
         first_frame_agrees(bus, slots, id)
         prove frame_of(bus) is some(frame) and frame.live.has(peer)
         prove bus.board(bus.owner).live.has(peer)
@@ -213,7 +204,6 @@ proof fn keeps_sharing(bus: Bus, slots: Int, id: BoardId, peer: BoardId) {
         list_follows_frame(bus.board(id), bus.owner, frame_of(bus), peer)
       }
 
-      prove bus.board(peer).live.has(peer)
       list_follows_frame(bus.board(peer), bus.owner, frame_of(bus), peer)
     }
   }
@@ -267,13 +257,10 @@ proof fn lists_are_groups(bus: Bus, id: BoardId, peer: BoardId) {
 
   prove every other: BoardId {
     shares_list(bus, id, other) and shares_list(bus, peer, other)
-  } by {
-    prove is_recent(bus, other, 4)
   }
 
   prove every other: BoardId { not list.difference(senders(bus)).has(other) }
   roster.same_boards_are_equal(list.difference(senders(bus)), nobody)
-  roster.same_boards_are_equal(list.intersection(bus.board(peer).live), nobody)
 }
 
 // The owner sends just when its group, with the owner in it, is the majority.
@@ -339,8 +326,6 @@ proof fn stays_in_majority(bus: Bus, slots: Int, id: BoardId) {
 
   vote_is_fair(bus)
   if id != bus.owner {
-    hears_the_slot(bus, id, id)
-    prove is_recent(bus, id, slots)
     lists_are_groups(bus, id, bus.owner)
     lists_are_groups(bus, bus.owner, id)
     majority_wins(bus.board(id).live, bus.board(bus.owner).live, senders(bus), bus.owner)
@@ -355,16 +340,12 @@ proof fn one_group_is_left(bus: Bus, id: BoardId) {
   claim bus.board(id).live == senders(bus)
 
   list = bus.board(id).live
-  prove is_recent(bus, id, 4)
   lists_are_groups(bus, id, id)
   prove every peer: BoardId { list.has(peer) == senders(bus).has(peer) } by {
-    prove is_recent(bus, peer, 4)
     lists_are_groups(bus, id, peer)
     lists_are_groups(bus, peer, id)
     if is_sending(bus, peer) { majorities_meet(list, bus.board(peer).live, senders(bus)) }
   }
-
-  roster.same_boards_are_equal(list, senders(bus))
 }
 
 proof fn majorities_meet(group: Roster, rival: Roster, among: Roster) {
@@ -389,7 +370,6 @@ proof fn owner_is_unopposed(bus: Bus) {
   claim frame_of(bus) is not none
 
   owner = bus.board(bus.owner)
-  prove is_recent(bus, bus.owner, 4)
   prove is_following(owner)
   vote_is_fair(bus)
   roster.same_boards_are_equal(owner.live, nobody)
@@ -402,7 +382,6 @@ proof fn owner_is_unopposed(bus: Bus) {
   }
 
   prove owner.live == nobody or owner.live == senders(bus)
-  prove owner.disagreed == nobody
 }
 
 // All three rounds
@@ -418,7 +397,6 @@ proof fn keeps_on_course(bus: Bus, slots: Int) {
 
   keeps_grouped(bus, slots)
   if slots >= 4 {
-    prove is_grouped(bus, 4)
     prove every id: BoardId {
       if is_recent(calm(bus), id, slots - 3) and is_sending(calm(bus), id) {
         is_majority(calm(bus).board(id).live, senders(calm(bus)))
@@ -433,10 +411,7 @@ proof fn keeps_on_course(bus: Bus, slots: Int) {
     prove every id: BoardId {
       if is_recent(calm(bus), id, slots - 7) { is_sending(calm(bus), id) }
     } by {
-      if id != bus.owner {
-        hears_the_slot(bus, id, id)
-        prove is_recent(bus, id, slots - 8)
-      }
+      if id != bus.owner { hears_the_slot(bus, id, id) }
     }
   }
 }
