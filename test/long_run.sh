@@ -1,9 +1,19 @@
 #!/bin/sh
-# Runs the built program, $PROGRAM, for a million noisy slots, and checks the rules against nothing
-# but the table that it prints.
+# Runs the built program, $PROGRAM, for a million noisy slots. model.awk works out every list, count
+# and answer from the faults. Then the rules are checked against nothing but the printed table.
 set -eu
 
-"$PROGRAM" --slots 1000000 --miss-rate 0.08 --reset-rate 0.01 --seed 7 | awk '
+# Orders each drink in each of 100 slots, which fall all through the run and are out of order.
+orders=$(awk 'BEGIN {
+  for (i = 1; i <= 100; i++) {
+    slot = i * 370003 % 1000000
+    printf "--order water@%d --order espresso@%d ", slot, slot
+    printf "--order milk@%d --order tea@%d ", slot, slot
+  }
+}')
+
+"$PROGRAM" --slots 1000000 --miss-rate 0.08 --reset-rate 0.01 --seed 7 $orders |
+  awk -v options="$orders" -v noisy=1 -f "$(dirname "$0")/model.awk" | awk '
   function broken(rule) { print "slot " slots ": " rule ": " $0; failed = 1; exit 1 }
 
   BEGIN {
@@ -47,8 +57,24 @@ set -eu
     slots++
   }
 
+  $3 == "starts" {
+    d = index("etmw", substr($4, 1, 1))
+    for (i = 1; i <= length(needs[d]); i++) {
+      needed = substr(needs[d], i, 1)
+      if (!index(list, needed)) broken("started a drink whose board is not on the list")
+      if (!spoke[needed]) broken("started a drink that counts on a silent board")
+    }
+    started++
+  }
+
+  $3 == "refuses" { if ($5 == "missing") short++; else off_bus++ }
+
   END {
     if (failed) exit 1
     if (slots != 1000000 || quiet == 0) { print slots " slots, " quiet + 0 " quiet"; exit 1 }
+    if (started + short + off_bus != 400 || !started || !short || !off_bus) {
+      printf "orders: %d started, %d short of boards, %d off the bus\n", started, short, off_bus
+      exit 1
+    }
   }
 '
