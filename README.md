@@ -55,23 +55,48 @@ The rules that one board follows are in src/board.stet and src/drinks.stet, and 
 is in src/bus.stet. NOTES.md has the open questions.
 
 ## What's proved
-For any board, whatever it hears:
-- It sends only in its own slot, so no two frames meet on the simulated wire.
+For any board, whatever it hears (src/board.stet, src/drinks.stet):
+- It sends only in its own slot.
 - It sends just when agreeing frames outnumber disagreeing ones, counting its own, except that it
-  lets its first slot after a reset pass. Once it's quiet, it can't send until its next slot.
+  lets its first slot after a reset pass.
 - It counts a frame as agreeing just when the lists match, with the sender added to its own, and
   counts each sender at most once a round.
+- While it's listening, it takes the boards whose slots are still to come from the first frame that
+  it hears, and from no later one. It keeps each of them until that board's slot.
 - It starts a drink just when it's sending and every required board is on its list. A board that's
   alone on its list starts nothing.
-- If it's run once for each slot, in order, it never starts a drink that needs a board which it
-  didn't hear in that board's last slot.
+
+For each slot of the simulated bus (src/bus.stet):
+- The slots come in order, no two frames meet, and the frame on the wire is the slot owner's.
+- A board that's reset forgets everything and sends nothing. Every other board is run once, and
+  hears the wire unless it misses the frame.
+
+For every run from a cold start, of any length and with any misses and resets (src/history.stet):
+- A board that went quiet or was reset is up and silent for a whole round before it sends again.
+  That round may begin with the slot in which it went quiet.
+- A board that sends has counted just the frames that reached it since its last slot.
+- No board starts a drink unless it heard each other required board in that board's last slot. A
+  board that has been reset since then still counts, until its next slot shows that it's gone.
+
+Once the faults stop, whatever state they left the bus in (src/recovery.stet):
+- After two rounds, every board that's sending has the same list, which names just those boards.
+  Until then, two boards may offer different drinks.
+- After three rounds, all four are sending, with all four on their lists. They stay so until the
+  next fault.
+
+The proofs stop at the simulated bus, whose only faults are missed frames and resets. They take the
+menu's required boards as given, and say nothing about the command around the bus.
 
 ## What's only tested
-These tests visit every state that any run of missed frames and resets can reach:
-- Once the faults stop, the boards that are sending have the same list within two rounds, and all
-  four are back within three. Until then, two boards may offer different drinks.
-- No drink counts on a board that sent nothing in its last slot.
+- On a healthy bus, one board missing one frame silences that board and nobody else. That's tested
+  for every board and slot.
+- The default start, on a machine that's already running, is a state that a cold start reaches. So
+  the proofs about runs cover it too.
+- The command runs one slot for each row, with the faults that were asked for, puts each order to
+  the panel, and prints what happened. A plain model (test/model.awk) works out every list, count,
+  note and answer, for scheduled runs with an order in each slot, and for a million noisy slots with
+  400 orders. In the noisy run it reads the faults from the table.
+- Wrong options, and the rates and seeds of the random faults, are tested by examples.
 
-On a healthy bus, one board missing one frame silences that board and nobody else, which is tested
-for every board and slot. The options, the random faults and the printed table are tested by
-examples, and a script checks the table of a million noisy slots against the rules.
+Apart from the proofs, src/every_state.tests visits every state that misses and resets can reach,
+and checks the round of listening, the drinks and the recovery there.
