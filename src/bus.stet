@@ -66,14 +66,8 @@ pub fn Bus.run_slot(edit self, faults: Faults) -> Frame? {
       }
   }
 
-  spec before = @boards
-  spec sent = if faults.reset.has(@owner) { none } else { @board(@owner).next_frame() }
   var wire: Frame? = none
-  for at, edit board in @boards {
-    invariant every i in 0..at { @boards[i] == begun(before[i], @owner, faults) }
-    invariant every i in at..4 { @boards[i] == before[i] }
-    invariant wire == if Int(@owner) < at { sent } else { none }
-
+  for edit board in @boards {
     if faults.reset.has(board.id) {
       board = Board.new(board.id)
     } else if board.begin_slot(@owner) is some(frame) {
@@ -82,15 +76,20 @@ pub fn Bus.run_slot(edit self, faults: Faults) -> Frame? {
     }
   }
 
-  for at, edit board in @boards {
-    invariant every i in 0..at { @boards[i] == ended(before[i], @owner, faults, wire) }
-    invariant every i in at..4 { @boards[i] == begun(before[i], @owner, faults) }
-
+  for edit board in @boards {
     board.end_slot(@owner, if faults.missed_by.has(board.id) { none } else { wire })
   }
 
   prove every id: BoardId { @boards[Int(id)].is_in_step(@owner.next()) } by {
-    ends_in_step(before[Int(id)], @owner, faults, wire)
+    before = (old self).board(id)
+    heard = if faults.missed_by.has(id) { none } else { wire }
+    if faults.reset.has(id) {
+      prove @boards[Int(id)] == Board.new(id)
+      board.a_reset_board_is_in_step(id, @owner.next())
+    } else {
+      prove @boards[Int(id)] == before.after_slot(@owner, heard)
+      board.a_slot_keeps_it_in_step(before, @owner, heard)
+    }
   }
 
   @owner = @owner.next()
@@ -108,27 +107,4 @@ pub spec fn Bus.after(self, faults: Faults) -> Bus {
 pub spec fn Bus.next_frame(self, faults: Faults) -> Frame? {
   var bus = self
   bus.run_slot(faults)
-}
-
-// These two return a board as it is after each of `run_slot`'s loops.
-spec fn begun(before: Board, owner: BoardId, faults: Faults) -> Board {
-  if faults.reset.has(before.id) { return Board.new(before.id) }
-  var now = before
-  _ = now.begin_slot(owner)
-  now
-}
-
-spec fn ended(before: Board, owner: BoardId, faults: Faults, wire: Frame?) -> Board {
-  if faults.reset.has(before.id) { return Board.new(before.id) }
-  before.after_slot(owner, if faults.missed_by.has(before.id) { none } else { wire })
-}
-
-proof fn ends_in_step(before: Board, owner: BoardId, faults: Faults, wire: Frame?) {
-  require before.is_in_step(owner)
-
-  claim ended(before, owner, faults, wire).is_in_step(owner.next())
-
-  heard = if faults.missed_by.has(before.id) { none } else { wire }
-  board.a_reset_board_is_in_step(before.id, owner.next())
-  board.a_slot_keeps_it_in_step(before, owner, heard)
 }
