@@ -376,7 +376,6 @@ proof fn owner_is_unopposed(bus: Bus) {
   prove every peer: BoardId {
     if owner.live.has(peer) { owner.live == senders(bus) }
   } by {
-    prove is_recent(bus, peer, 4)
     prove shares_list(bus, bus.owner, peer)
     one_group_is_left(bus, peer)
   }
