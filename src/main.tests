@@ -95,6 +95,14 @@ test "a listener that misses a frame stays quiet for another round" with scenari
   })
 }
 
+test "a deaf board doesn't keep a reset board from rejoining" with scenarios {
+  with_tool(() => {
+    all_notes = notes("-n 40 --miss boiler@0-39 --reset panel@5 --order water@39")
+    expect all_notes.filter(text => text.starts_with("panel"))
+      == ["panel is reset", "panel joins: 3 agreeing, 1 disagreeing", "panel starts water"]
+  })
+}
+
 test "a board can't miss its own frame, or an empty slot" with scenarios {
   with_tool(() => {
     expect rows("--miss pump@1") == rows("")
