@@ -84,6 +84,26 @@ fn expect_recovery(take bus: Bus) {
   }
 }
 
+// Faults that don't stop: at most one board is deaf, and any of the others are down.
+fn lasting_faults() -> List<Faults> {
+  every_fault().filter(faults => {
+    faults.missed_by.size() <= 1 and faults.missed_by.intersection(faults.reset) == nobody
+  })
+}
+
+// If the working boards outnumber the deaf, then within four rounds they're all sending, and list
+// just each other. The fifth round shows that this holds.
+fn expect_working_boards_to_agree(take bus: Bus, faults: Faults) {
+  working = everyone.difference(faults.missed_by).difference(faults.reset)
+  if working.size() <= faults.missed_by.size() { return }
+  for slots in 1..=20 {
+    _ = bus.run_slot(faults)
+    if slots >= 16 {
+      expect working.ids().all(id => bus.board(id).live == working)
+    }
+  }
+}
+
 test "whatever the faults, boards listen first, drinks need no silent board, and the bus recovers" {
   set_time_limit(120s)
   expect every_fault().size == 256
@@ -93,6 +113,15 @@ test "whatever the faults, boards listen first, drinks need no silent board, and
   for world in worlds {
     expect_no_drink_counts_on_a_silent_board(world)
     expect_recovery(world.bus)
+  }
+}
+
+test "boards that stay broken don't keep the working ones off the bus, from any state" {
+  set_time_limit(120s)
+  buses = Set.of(reachable_worlds().map(world => world.bus))
+  expect lasting_faults().size == 48
+  for faults in lasting_faults() {
+    for bus in buses { expect_working_boards_to_agree(bus, faults) }
   }
 }
 
