@@ -21,6 +21,8 @@
 6. On a healthy bus, one board missing one frame silences that board, and nobody else.
 7. Once the faults stop, the boards that are sending have the same list within two rounds, and all
    four are back within three.
+8. Boards that stay down, and one that stays deaf, don't keep the working boards off the bus. Within
+   four rounds those are all sending and list just each other, as long as they outnumber the deaf.
 
 ## Other rules
 - A frame agrees if its list is the receiver's list with the sender added. A sender whose frame
@@ -28,7 +30,8 @@
 - The counts start again in the board's own slot. A listening board counts the frame that it would
   send as its own.
 - A listening board takes the word of the first frame that it hears about the boards whose slots
-  are still to come, and then checks each of those in its slot.
+  are still to come, and then checks each of those in its slot. But if that sender is alone and the
+  other two boards are a pair, it follows the pair, and counts the lone frame as disagreeing.
 - A listening board that hears nobody for a round starts the bus alone. That is how a cold start
   works.
 - A quiet board refuses every drink, since nobody has confirmed its list.

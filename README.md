@@ -62,7 +62,8 @@ For any board, whatever it hears (src/board.stet, src/drinks.stet):
 - It counts a frame as agreeing just when the lists match, with the sender added to its own, and
   counts each sender at most once a round.
 - While it's listening, it takes the boards whose slots are still to come from the first frame that
-  it hears, and from no later one. It keeps each of them until that board's slot.
+  it hears, and keeps each of them until that board's slot. It changes sides just when it has
+  followed a lone sender and then hears from a larger group, whose other slots are still to come.
 - It starts a drink just when it's sending and every required board is on its list. A board that's
   alone on its list starts nothing.
 
@@ -90,6 +91,8 @@ menu's required boards as given, and say nothing about the command around the bu
 ## What's only tested
 - On a healthy bus, one board missing one frame silences that board and nobody else. That's tested
   for every board and slot.
+- Boards that stay down, and one that stays deaf, don't keep the working boards off the bus for more
+  than four rounds, if those outnumber the deaf. That's tested from every reachable state.
 - The default start, on a machine that's already running, is a state that a cold start reaches. So
   the proofs about runs cover it too.
 - The command runs one slot for each row, with the faults that were asked for, puts each order to

@@ -85,6 +85,33 @@ pub spec fn Board.has_heard_nobody_but(self, owner: BoardId) -> Bool {
     and @disagreed.minus(owner) == nobody
 }
 
+// Returns whether a listener that has counted one frame, and lists just its sender, now hears one
+// that names its own sender and other boards still to come.
+pub spec fn Board.hears_a_larger_group(self, owner: BoardId, heard: Frame?) -> Bool {
+  to_come = Roster.between(owner, @id).difference(@live)
+  owner != @id
+    and @mode == :listening
+    and @live.minus(owner).size() == 1
+    and @agreed.minus(owner) == @live.minus(owner)
+    and @disagreed.minus(owner) == nobody
+    and heard is some(frame)
+    and frame.live.difference(to_come) == Roster.only(owner)
+    and frame.live.intersection(to_come) != nobody
+}
+
+// Returns whether a listener that has agreed with just one sender should follow this frame instead.
+// It does if the frame names a larger group, whose other slots are still to come. A deaf board
+// sends alone, and whoever followed it against a pair would lose its vote in every round.
+fn Board.should_switch(self, owner: BoardId, frame: Frame) -> Bool {
+  @mode == :listening
+    and @live.size() == 1
+    and @agreed == @live
+    and @disagreed == nobody
+    and frame.live.size() > 1
+    and frame.live.intersection(@live) == nobody
+    and frame.live == frame.live.intersection(Roster.between(owner, @id)).plus(owner)
+}
+
 // Takes in what the board heard in `owner`'s slot. A missed frame is none, like an empty slot.
 pub fn Board.end_slot(edit self, owner: BoardId, heard: Frame?) {
   // Nothing that a board hears lets it rejoin early, since only its own slot changes its mode.
@@ -97,16 +124,22 @@ pub fn Board.end_slot(edit self, owner: BoardId, heard: Frame?) {
       and @live.has(owner) == @agreed.has(owner)
   }
 
-  // The slot changes no other board's count, and nobody else on a member's list.
-  claim @agreed.minus(owner) == (old @agreed).minus(owner)
-  claim @disagreed.minus(owner) == (old @disagreed).minus(owner)
+  // A listener leaves a lone sender for a larger group, and then counts it as disagreeing.
+  // Otherwise the slot changes no other board's count.
+  spec switches = (old self).hears_a_larger_group(owner, heard)
+  claim @agreed.minus(owner) == if switches { nobody } else { (old @agreed).minus(owner) }
+  claim @disagreed.minus(owner)
+    == if switches { (old @agreed).minus(owner) } else { (old @disagreed).minus(owner) }
+
+  // The slot changes nobody else on a member's list.
   claim if @mode == :member { @live.minus(owner) == (old @live).minus(owner) }
 
-  // From the first frame that it counts, a listener takes the boards whose slots are still to come.
-  // It keeps each of them until that board's slot, and no later frame adds to them.
+  // From the first frame that it counts, or one that it switches to, a listener takes the boards
+  // whose slots are still to come. It keeps each of them until that board's slot, and no other
+  // frame adds to them.
   claim if owner != @id and @mode == :listening {
     @live.minus(owner)
-      == if heard is some(frame) and (old self).has_heard_nobody_but(owner) {
+      == if heard is some(frame) and (switches or (old self).has_heard_nobody_but(owner)) {
         frame.live.intersection(Roster.between(owner, @id))
       } else {
         (old @live).minus(owner)
@@ -128,8 +161,12 @@ pub fn Board.end_slot(edit self, owner: BoardId, heard: Frame?) {
   @disagreed = @disagreed.minus(owner)
   frame = heard else return
 
-  // A listener's first frame tells it about the boards whose slots it hasn't listened to yet.
-  if @mode == :listening and @live == nobody and @disagreed == nobody {
+  is_first = @mode == :listening and @live == nobody and @disagreed == nobody
+  if is_first or @should_switch(owner, frame) {
+    // The frame tells the listener about the boards whose slots it hasn't listened to yet. A lone
+    // sender that it had followed now counts against it.
+    @disagreed = @agreed
+    @agreed = nobody
     @live = frame.live.intersection(Roster.between(owner, @id))
 
     // This step keeps the proof of what a listener's list gains quick.

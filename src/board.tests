@@ -73,10 +73,30 @@ test "a listener that missed a frame which the others heard stays quiet" {
   expect board.play_round(none, no_boiler, no_boiler) is none
 }
 
-test "a listener that first hears the minority stays quiet" {
+test "a listener that first hears a lone sender joins the pair that outnumbers it" {
   var board = listening_boiler()
   pair = frame_of([:grinder, :panel])
-  expect board.play_round(frame_of([:pump]), pair, pair) is none
+  expect board.play_round(frame_of([:pump]), pair, pair) == frame_of([:boiler, :grinder, :panel])
+}
+
+test "a listener that turns to a pair lists only those of them that it hears" {
+  var board = listening_boiler()
+  expect board.play_round(frame_of([:pump]), frame_of([:grinder, :panel]), none)
+    == frame_of([:boiler, :grinder])
+}
+
+test "a listener doesn't turn to a group that includes the sender whom it follows" {
+  var board = listening_boiler()
+  board.end_slot(:panel, frame_of([:panel]))
+  board.end_slot(:pump, frame_of([:pump, :grinder, :panel]))
+  expect board.agreed == Roster.only(:panel) and board.disagreed == Roster.only(:pump)
+}
+
+test "a member doesn't turn to a pair that outnumbers it" {
+  var board = member_boiler()
+  expect board.play_round(none, none, none) == frame_of([:boiler])
+  pair = frame_of([:grinder, :panel])
+  expect board.play_round(frame_of([:boiler, :pump]), pair, pair) is none
 }
 
 test "a listener on an empty bus starts it" {
@@ -84,7 +104,7 @@ test "a listener on an empty bus starts it" {
   expect board.play_round(none, none, none) == frame_of([:boiler])
 }
 
-test "a listener takes the boards still to come from its first frame, and from no later one" {
+test "a listener keeps to its first frame, if that names a board that's still to come" {
   var board = listening_boiler()
   board.end_slot(:pump, frame_of([:pump, :panel]))
   expect board.live == Roster.of([:pump, :panel])

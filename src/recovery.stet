@@ -60,6 +60,11 @@ spec fn senders(bus: Bus) -> Roster {
   Roster.of(BoardId.all.filter(id => is_sending(bus, id)))
 }
 
+// Returns whether the board leaves a lone sender for the owner's group in a calm slot.
+spec fn switches(bus: Bus, id: BoardId) -> Bool {
+  bus.board(id).hears_a_larger_group(bus.owner, frame_of(bus))
+}
+
 // What a calm slot does to a board other than its owner.
 proof fn hears_the_slot(bus: Bus, id: BoardId, peer: BoardId) {
   require id != bus.owner
@@ -67,11 +72,7 @@ proof fn hears_the_slot(bus: Bus, id: BoardId, peer: BoardId) {
   spec before = bus.board(id)
   spec now = calm(bus).board(id)
   claim now.mode == before.mode
-  claim if peer != bus.owner {
-    now.agreed.has(peer) == before.agreed.has(peer)
-      and now.disagreed.has(peer) == before.disagreed.has(peer)
-  }
-
+  claim if peer != bus.owner { now.has_counted(peer) == before.has_counted(peer) }
   claim not before.agreed.has(bus.owner) and not before.disagreed.has(bus.owner)
   claim if before.mode != :restarting { now.has_counted(bus.owner) == (frame_of(bus) is not none) }
 }
@@ -84,9 +85,19 @@ proof fn listing_is_agreeing(board: Board, owner: BoardId, heard: Frame?) {
   claim if now.live.has(owner) { heard is some(frame) and now.live == frame.live }
 }
 
-// Once a board lists some third board, its next list depends only on that list and the frame.
+// A listener that switches agrees with the frame that it switches to.
+proof fn switching_is_agreeing(board: Board, owner: BoardId, heard: Frame?) {
+  require board.hears_a_larger_group(owner, heard)
+
+  spec now = board.after_slot(owner, heard)
+  claim now.agreed.has(owner) and heard is some(frame) and now.live == frame.live
+}
+
+// Otherwise, once a board lists some third board, its next list depends only on that list and the
+// frame.
 proof fn list_follows_frame(board: Board, owner: BoardId, heard: Frame?, peer: BoardId) {
   require board.id != owner, peer != owner, board.live.has(peer)
+  require not board.hears_a_larger_group(owner, heard)
 
   claim board.after_slot(owner, heard).live
     == if heard is some(frame) and frame.live == board.live.plus(owner) {
@@ -156,7 +167,9 @@ proof fn keeps_following(bus: Bus, slots: Int, id: BoardId) {
   if id != bus.owner {
     hears_the_slot(bus, id, id)
     prove is_following(bus.board(id))
-    if bus.board(id).agreed != nobody {
+    if switches(bus, id) {
+      switching_is_agreeing(bus.board(id), bus.owner, frame_of(bus))
+    } else if bus.board(id).agreed != nobody {
       prove calm(bus).board(id).agreed.minus(bus.owner) == bus.board(id).agreed.minus(bus.owner)
     } else if bus.board(id).mode == :listening {
       first_frame_agrees(bus, slots, id)
@@ -192,7 +205,10 @@ proof fn keeps_sharing(bus: Bus, slots: Int, id: BoardId, peer: BoardId) {
     } else {
       prove is_recent(bus, peer, slots)
       prove shares_list(bus, id, peer) and shares_list(bus, bus.owner, peer)
-      if not bus.board(id).live.has(peer) {
+      if switches(bus, id) {
+        switching_is_agreeing(bus.board(id), bus.owner, frame_of(bus))
+        prove bus.board(bus.owner).live.has(peer)
+      } else if not bus.board(id).live.has(peer) {
         prove id != bus.owner and bus.board(id).mode == :listening
         prove is_recent(bus, id, slots)
         hears_the_slot(bus, id, peer)

@@ -56,6 +56,14 @@ function take_slot(owner,    vote, was) {
   return "none"
 }
 
+# Returns whether a listener that has only agreed with a board on its own hears from the other two.
+function hears_a_pair(b, owner, frame,    first, last) {
+  first = b % 4 + 1; last = owner % 4 + 1
+  return mode[b] == "quiet" && owner == first % 4 + 1 && agreeing[b] == 2 &&
+    list[b] == mark("----", first, letter[first]) &&
+    frame == mark(mark("----", owner, letter[owner]), last, letter[last])
+}
+
 function hear(b, owner, frame,    later) {
   list[b] = mark(list[b], owner, "-")
   if (frame == "none") return
@@ -65,7 +73,8 @@ function hear(b, owner, frame,    later) {
     }
   }
 
-  if (frame == mark(list[b], owner, letter[owner])) { list[b] = frame; agreeing[b]++ }
+  if (hears_a_pair(b, owner, frame)) { list[b] = frame; disagreeing[b]++ }
+  else if (frame == mark(list[b], owner, letter[owner])) { list[b] = frame; agreeing[b]++ }
   else disagreeing[b]++
 }
 
