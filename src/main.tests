@@ -84,6 +84,16 @@ test "a board that's held in reset stays off the lists until it has listened" wi
   })
 }
 
+test "a reset that costs a restarting board its slot is noted" with scenarios {
+  with_tool(() => {
+    expect notes("--reset pump@2 --reset pump@5") == [
+      "pump is reset",
+      "pump is down for its slot, and waits another round",
+      "pump joins: 4 agreeing, 0 disagreeing",
+    ]
+  })
+}
+
 test "a listener that misses a frame stays quiet for another round" with scenarios {
   with_tool(() => {
     expect notes("--reset boiler@3 --miss boiler@5") == [
