@@ -155,6 +155,30 @@ test "random faults follow the seed, and add to the scheduled ones" with scenari
   })
 }
 
+// Returns the options that schedule the faults which a table's notes tell of.
+fn noted_faults(table_text: Str) -> Text {
+  var options = "", slot = ""
+  for line in table_text.lines() {
+    match line.words().list() {
+      ["*", name, "misses", ..] => options += " --miss {name}@{slot}"
+      ["*", name, "is", ..] => options += " --reset {name}@{slot}"
+      ["*", ..] => {}
+      words => slot = words[0]
+    }
+  }
+
+  options
+}
+
+test "the faults in a run's notes are enough to repeat it" (seed: Int, is_cold: Bool)
+    with scenarios {
+  with_tool(() => {
+    start = if is_cold { "-n 60 --cold" } else { "-n 60" }
+    noisy = rows("{start} --miss-rate 0.1 --reset-rate 0.1 --seed {seed}")
+    expect rows(start + noted_faults(noisy)) == noisy
+  })
+}
+
 test "a rate has to be from 0 to 1" with scenarios {
   with_tool(() => {
     expect complaint("--miss-rate 1.5").contains("--miss-rate: must be from 0 to 1")
