@@ -36,3 +36,4 @@
   works.
 - A quiet board refuses every drink, since nobody has confirmed its list.
 - Starting a drink takes no time and changes nothing, so a board that fails later doesn't stop it.
+- The table notes each fault that changes anything, so scheduling the noted faults repeats the run.

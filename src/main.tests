@@ -78,7 +78,10 @@ fn notes(arguments: Str) -> List<Text> {
 
 test "a board that's held in reset stays off the lists until it has listened" with scenarios {
   with_tool(() => {
-    expect notes("--reset pump@0-9") == ["pump is reset", "pump joins: 4 agreeing, 0 disagreeing"]
+    waits = "pump is down for its slot, and waits another round"
+    expect notes("--reset pump@0-9")
+      == ["pump is reset", waits, waits, waits, "pump joins: 4 agreeing, 0 disagreeing"]
+
     expect rows("--reset pump@0-999").lines().last()
       == "  19  panel    B-GN   B-GN 3:0 --m-   restarting      B-GN 2:0 --m-   B-GN 1:0 --m-"
   })
@@ -127,6 +130,8 @@ test "the panel starts a drink only if its boards are on the list" with scenario
       "panel starts tea",
       "pump is reset",
       "grinder is reset",
+      "grinder is down for its slot, and waits another round",
+      "pump is down for its slot, and waits another round",
       "panel starts milk",
       "panel refuses espresso: missing pump, grinder",
     ]

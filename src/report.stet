@@ -23,8 +23,12 @@ pub fn row(slot: Int, owner: BoardId, wire: Frame?, bus: Bus) -> Text {
 pub fn fault_notes(before: Bus, faults: Faults, wire: Frame?) -> Text {
   var notes = ""
   for id in BoardId.all {
-    if before.board(id).mode == :restarting { continue }
-    if faults.reset.has(id) {
+    if before.board(id).mode == :restarting {
+      // It has nothing to lose but its own slot, where it would have begun to listen.
+      if faults.reset.has(id) and id == before.owner {
+        notes += note("{id.name} is down for its slot, and waits another round")
+      }
+    } else if faults.reset.has(id) {
       notes += note("{id.name} is reset")
     } else if faults.missed_by.has(id) and wire is not none and id != before.owner {
       notes += note("{id.name} misses the frame")

@@ -112,25 +112,20 @@ function is_missed(b) {
   return noisy ? index(printed, "* " name[b] " misses") : ((slot, b) in misses)
 }
 
-# A board that's already restarting gets no note when it's reset again. That only matters in its own
-# slot, where the row shows it.
-function is_reset(b, owner) {
-  if (!noisy) return (slot, b) in resets
-  if (mode[b] != "restarting") return index(printed, "* " name[b] " is reset")
-  return b == owner && substr(printed, length(slot_column) + 16 * b + 3, 10) == "restarting"
+function is_reset(b) {
+  return noisy ? index(printed, "* " name[b] " is ") : ((slot, b) in resets)
 }
 
 # Runs the model for one slot, and returns the lines that the command should have printed.
-function run_slot(    owner, frame, b, reset, count, wanted, i) {
+function run_slot(    owner, frame, b, count, wanted, i) {
   owner = slot % 4 + 1
-  slot_column = sprintf("%4d", slot)
   notes = vote_note = ""
-  reset = is_reset(owner, owner)
-  frame = reset ? "none" : take_slot(owner)
+  frame = is_reset(owner) ? "none" : take_slot(owner)
 
   for (b = 1; b <= 4; b++) {
-    if (b == owner ? reset : is_reset(b, owner)) {
+    if (is_reset(b)) {
       if (mode[b] != "restarting") note(name[b] " is reset")
+      else if (b == owner) note(name[b] " is down for its slot, and waits another round")
       start(b, "restarting", "----")
     } else if (b != owner && mode[b] != "restarting") {
       if (frame != "none" && is_missed(b)) note(name[b] " misses the frame")
@@ -141,7 +136,7 @@ function run_slot(    owner, frame, b, reset, count, wanted, i) {
   if (vote_note != "") note(name[owner] vote_note)
   count = (slot in orders) ? split(orders[slot], wanted) : 0
   for (i = 1; i <= count; i++) note("panel " answer(wanted[i]))
-  return sprintf("%s  %-9s%-7s%-16s%-16s%-16s%s\n", slot_column, name[owner], frame,
+  return sprintf("%4d  %-9s%-7s%-16s%-16s%-16s%s\n", slot, name[owner], frame,
     cell(1), cell(2), cell(3), cell(4)) notes
 }
 
