@@ -33,6 +33,15 @@ test "a healthy machine offers every drink" with scenarios {
   })
 }
 
+test "slot 10000 lines up with the titles and the rows above it" with scenarios {
+  with_tool(() => {
+    lines = run_command("--slots 10001").stdout.lines()
+    expect lines[3].starts_with(" slot  owner    frame  boiler")
+    expect lines[4].starts_with("    0  boiler   BPGN   BPGN")
+    expect lines[10_004].starts_with("10000  boiler   BPGN   BPGN")
+  })
+}
+
 test "a cold machine offers nothing until the panel has joined" with scenarios {
   expected = """
        0  boiler   none   ---- 1:0 quiet  restarting      restarting      restarting
