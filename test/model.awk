@@ -136,7 +136,7 @@ function run_slot(    owner, frame, b, count, wanted, i) {
   if (vote_note != "") note(name[owner] vote_note)
   count = (slot in orders) ? split(orders[slot], wanted) : 0
   for (i = 1; i <= count; i++) note("panel " answer(wanted[i]))
-  return sprintf("%4d  %-9s%-7s%-16s%-16s%-16s%s\n", slot, name[owner], frame,
+  return sprintf("%" slot_width "d  %-9s%-7s%-16s%-16s%-16s%s\n", slot, name[owner], frame,
     cell(1), cell(2), cell(3), cell(4)) notes
 }
 
@@ -153,7 +153,13 @@ function check_slot(    expected) {
   slot++
 }
 
+NR == 4 { slot_width = index($0, "slot") + 3; owner_column = index($0, "owner") }
 NR <= 4 { next }
+$1 != "*" && index($0, $2) != owner_column {
+  print "this row isn't under the titles: " $0 > "/dev/stderr"
+  failed = 1
+  exit 1
+}
 $1 != "*" && printed != "" { check_slot() }
 { printed = printed $0 "\n" }
 END { if (!failed) check_slot() }
