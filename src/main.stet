@@ -3,7 +3,7 @@ import cli
 import io
 import ./bus { Bus, Faults }
 import ./noise { Chance, Noise }
-import ./report
+import ./report { Layout }
 import ./script { Order, Spell }
 
 type SlotCount = Int where it >= 1, "must be at least 1"
@@ -35,7 +35,8 @@ Options is cli.Cli {
 fn simulate_bus(options: Options, print: fn([u8]) fails io.Error) {
   var bus = if options.cold { Bus.cold() } else { Bus.warm() }
   var noise = Noise.new(options.miss_rate, options.reset_rate, options.seed)
-  print(report.heading())
+  layout = Layout.new(options.slots - 1)
+  print(layout.heading())
   for slot in 0..options.slots {
     drawn = noise.next_faults()
     faults = Faults {
@@ -45,7 +46,7 @@ fn simulate_bus(options: Options, print: fn([u8]) fails io.Error) {
 
     before = bus
     wire = bus.run_slot(faults)
-    print(report.row(slot, before.owner, wire, bus))
+    print(layout.row(slot, before.owner, wire, bus))
     print(report.fault_notes(before, faults, wire))
     print(report.vote_note(before.board(before.owner), bus.board(before.owner)))
     for order in options.orders {

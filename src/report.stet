@@ -4,19 +4,26 @@ import ./bus { Bus, Faults }
 import ./drinks { Drink }
 import ./roster { BoardId }
 
+// The widths that depend on the run.
+pub type Layout { slot_width: Int }
+
+pub fn Layout.new(last_slot: Int) -> Layout {
+  Layout { slot_width: max("slot".size, "{last_slot}".size) }
+}
+
 // Returns the key and the column titles.
-pub fn heading() -> Text {
+pub fn Layout.heading(self) -> Text {
   boards = BoardId.all.map(id => "{id.letter} {id.name}").join(", ")
   menu = Drink.all.map(drink => "{drink.letter} {drink.name}").join(", ")
   "Each board shows its list, agreeing:disagreeing frames and drinks after the slot.\n"
     + "Lists: {boards}. Drinks: {menu}.\n\n"
-    + columns("slot", "owner", "frame", BoardId.all.map(id => "{id.name}"))
+    + @columns("slot", "owner", "frame", BoardId.all.map(id => "{id.name}"))
 }
 
 // Returns the line for one slot, given the bus after it.
-pub fn row(slot: Int, owner: BoardId, wire: Frame?, bus: Bus) -> Text {
+pub fn Layout.row(self, slot: Int, owner: BoardId, wire: Frame?, bus: Bus) -> Text {
   sent = if wire is some(frame) { frame.live.letters() } else { "none" }
-  columns("{slot}", owner.name, sent, BoardId.all.map(id => cell(bus.board(id))))
+  @columns("{slot}", owner.name, sent, BoardId.all.map(id => cell(bus.board(id))))
 }
 
 // Returns a line for each fault that made a difference, given the bus before the slot.
@@ -65,9 +72,9 @@ pub fn order_note(board: Board, drink: Drink) -> Text {
 
 fn note(text: Str) -> Text { "      * {text}\n" }
 
-fn columns(slot: Str, owner: Str, frame: Str, cells: [Text]) -> Text {
+fn Layout.columns(self, slot: Str, owner: Str, frame: Str, cells: [Text]) -> Text {
   boards = cells.map(text => text.pad_end(16)).join("")
-  "{slot.pad_start(4)}  {owner.pad_end(9)}{frame.pad_end(7)}{boards.trim_end()}\n"
+  "{slot.pad_start(@slot_width)}  {owner.pad_end(9)}{frame.pad_end(7)}{boards.trim_end()}\n"
 }
 
 fn cell(board: Board) -> Text {
