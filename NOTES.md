@@ -1,11 +1,21 @@
 # Notes
 
 ## Open questions
-- **Does a missed frame count against anyone?** Here it looks like an empty slot: the sender leaves
-  the list, and neither count moves. So a board that hears nothing at all wins its vote 1 to 0 and
-  keeps sending, with only itself on its list. It can't tell deafness from being the first one
-  powered on. The others don't list it, and it can start no drink. But its frames count against
-  them, so two deaf boards can keep silencing the two that hear.
+- **Should a deaf board silence itself?** The spec's summary says so, but its vote doesn't do it.
+  Here a missed frame looks like an empty slot: the sender leaves the list, and neither count moves.
+  So a board that hears nothing wins its vote 1 to 0 and keeps sending, with only itself on its
+  list. It can't tell deafness from being the first one powered on. The alternative is that a board
+  on its own goes quiet, and a cold start then needs another rule. As it is:
+  - Two deaf boards keep silencing the two that hear (`--miss boiler,pump@0-19`).
+  - A listener can follow a deaf board, and start a drink that needs it before its next slot
+    (`--cold --miss boiler@0-19 --order espresso@7`).
+- **May a board start a drink while it's in the minority?** Here it may until it goes quiet, since
+  the spec only asks about its list. With `--miss panel@1 --order milk@3`, the panel starts milk
+  when the boiler has already dropped it, and so the stop button. The alternative is to offer a
+  drink only after a round with no change to the list, which would delay drinks after every fault.
+- **May a drink start on a board that has just been reset?** Here it may, for up to three slots,
+  since nobody can know until that board's slot is empty (`--reset pump@2 --order tea@4`). A drink
+  takes no time here, so a real machine also needs a rule for stopping one when a board leaves.
 - **Which boards does each drink need?** The spec names no drinks, so the menu is made up. Every
   drink needs the panel, which has the stop button, and at least one other board.
 - **How does a board know whose slot it is?** The boards are taken to share a slot clock that

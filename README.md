@@ -46,7 +46,8 @@ slot  owner    frame  boiler          pump            grinder         panel
 | `--seed 7` | Chooses the random faults. The same seed gives the same run. The default is 1. |
 
 `--miss`, `--reset` and `--order` can be repeated. The exit code is 2 for a wrong option, including
-an event that starts after the last slot, and 1 if the output couldn't be written.
+an event that starts after the last slot, and 1 if the table couldn't be written. A closed pipe ends
+the command quietly, with 141.
 
 Every drink needs the panel. Water also needs the pump, milk the boiler, and tea both. Espresso
 needs all four boards.
@@ -60,7 +61,7 @@ For any board, whatever it hears (src/board.stet, src/drinks.stet):
 - It sends just when agreeing frames outnumber disagreeing ones, counting its own, except that it
   lets its first slot after a reset pass.
 - It counts a frame as agreeing just when the lists match, with the sender added to its own, and
-  counts each sender at most once a round.
+  counts each sender at most once a round. After a reset, it counts nothing until its own slot.
 - While it's listening, it takes the boards whose slots are still to come from the first frame that
   it hears, and keeps each of them until that board's slot. It changes sides just when it has
   followed a lone sender and then hears from a larger group, whose other slots are still to come.
@@ -86,7 +87,9 @@ Once the faults stop, whatever state they left the bus in (src/recovery.stet):
   next fault.
 
 The proofs stop at the simulated bus, whose only faults are missed frames and resets. They take the
-menu's required boards as given, and say nothing about the command around the bus.
+menu's required boards as given, and say nothing about the command around the bus. While faults go
+on, they don't promise that the lists agree, or that the right board goes quiet. A board that hears
+nothing at all keeps sending.
 
 ## What's only tested
 - On a healthy bus, one board missing one frame silences that board and nobody else. That's tested
@@ -99,6 +102,7 @@ menu's required boards as given, and say nothing about the command around the bu
   the panel, and prints what happened. A plain model (test/model.awk) works out every list, count,
   note and answer, for scheduled runs with an order in each slot, and for a million noisy slots with
   400 orders. In the noisy run it reads the faults from the table.
+- The faults in a run's notes are enough to repeat it. That's tested on generated noisy runs.
 - Wrong options, and the rates and seeds of the random faults, are tested by examples.
 
 Apart from the proofs, src/every_state.tests visits every state that misses and resets can reach,
