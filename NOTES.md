@@ -1,25 +1,7 @@
 # Notes
 
 ## Open questions
-- **Should a deaf board silence itself?** The spec's summary says so, but its vote doesn't do it.
-  Here a missed frame looks like an empty slot: the sender leaves the list, and neither count moves.
-  So a board that hears nothing wins its vote 1 to 0 and keeps sending, with only itself on its
-  list. It can't tell deafness from being the first one powered on. The alternative is that a board
-  on its own goes quiet, and a cold start then needs another rule. As it is:
-  - Two deaf boards keep silencing the two that hear (`--miss boiler,pump@0-19`).
-  - A listener can follow a deaf board, and start a drink that needs it before its next slot
-    (`--cold --miss boiler@0-19 --order espresso@7`).
-- **May a board start a drink while it's in the minority?** Here it may until it goes quiet, since
-  the spec only asks about its list. With `--miss panel@1 --order milk@3`, the panel starts milk
-  when the boiler has already dropped it, and so the stop button. The alternative is to offer a
-  drink only after a round with no change to the list, which would delay drinks after every fault.
-- **May a drink start on a board that has just been reset?** Here it may, for up to three slots,
-  since nobody can know until that board's slot is empty (`--reset pump@2 --order tea@4`). A drink
-  takes no time here, so a real machine also needs a rule for stopping one when a board leaves.
-- **Which boards does each drink need?** The spec names no drinks, so the menu is made up. Every
-  drink needs the panel, which has the stop button, and at least one other board.
-- **How does a board know whose slot it is?** The boards are taken to share a slot clock that
-  survives a reset. Clock drift, and frames that arrive with wrong contents, aren't simulated.
+None.
 
 ## Rules that must always hold
 1. A board sends only in its own slot, so no two boards ever talk at once.
@@ -33,8 +15,20 @@
    four are back within three.
 8. Boards that stay down, and one that stays deaf, don't keep the working boards off the bus. Within
    four rounds those are all sending and list just each other, as long as they outnumber the deaf.
+9. However faults go on, once a board that a drink needs stops it or fails to begin it, three slots
+   later no board is making that drink, and none takes it up again. A new order is a new drink.
+10. A drink is served only if every board that it needs worked on it for all its rounds, without a
+    break.
+11. No board is ever making a drink while it's off the bus, or while its list lacks a board that the
+    drink needs.
+12. Drinks change no list, count, vote or random fault.
 
 ## Other rules
+- The boards share a slot clock that survives a reset. Clock drift, and frames that arrive with
+  wrong contents, aren't simulated.
+- A missed frame looks like an empty slot: the sender leaves the list, and neither count moves. So a
+  deaf board wins its vote 1 to 0 and keeps sending, as a cold start needs. Two deaf boards keep
+  silencing the two that hear (`--miss boiler,pump@0-19`).
 - A frame agrees if its list is the receiver's list with the sender added. A sender whose frame
   disagrees leaves the receiver's list.
 - The counts start again in the board's own slot. A listening board counts the frame that it would
@@ -45,5 +39,15 @@
 - A listening board that hears nobody for a round starts the bus alone. That is how a cold start
   works.
 - A quiet board refuses every drink, since nobody has confirmed its list.
-- Starting a drink takes no time and changes nothing, so a board that fails later doesn't stop it.
+- The panel goes by its own list. So it may take an order while it's outvoted, or while it lists a
+  board that's deaf or newly reset. If the order is timed, rule 9 then stops the drink.
+- An order without `+` takes no time and changes nothing, so a board that fails later doesn't stop
+  it. The panel refuses it too while it's busy, and the closing count leaves it out.
+- A board does at most one thing about a drink in a slot. One that stops a drink doesn't also refuse
+  the frame of that slot, but it does refuse a later frame that still names the drink.
+- A board that's off the bus, or that misses the frame, fails to begin a drink without a note of
+  its own.
+- Until it serves a drink, the panel stops it on losing a board that it needs, even one that has
+  already ended it.
+- A count of rounds has to fit in a signed 64-bit number, as a slot does. It may outlast the run.
 - The table notes each fault that changes anything, so scheduling the noted faults repeats the run.
