@@ -2,10 +2,11 @@
 //
 // In every slot, call `begin_slot` and send the frame that it returns, if any. Then call `end_slot`
 // with what the board heard.
+import ./drinks { Drink }
 import ./roster { BoardId, Roster, nobody }
 
-// What a board broadcasts. The slot says who sent it.
-pub data Frame { live: Roster }
+// What a board broadcasts. The slot says who sent it. Only the list decides whether it agrees.
+pub data Frame { live: Roster, drink: Drink? = none }
 
 pub type Mode =
   | restarting  // It has been reset, and is waiting for its own slot to begin a round of listening.

@@ -28,6 +28,11 @@ test "a board that everyone agrees with keeps sending" {
   expect board.play_round(full, full, full) == full
 }
 
+test "a drink plays no part in whether a frame agrees" {
+  var board = member_boiler()
+  expect board.play_round(full, full, Frame { live: everyone, drink: :tea }) == full
+}
+
 test "a sender that's silent or disagrees leaves the list" {
   var board = member_boiler()
   no_pump = frame_of([:boiler, :grinder, :panel])

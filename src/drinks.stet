@@ -12,8 +12,9 @@ pub table Drink | letter: Str | needs: Roster {
 pub type Refusal =
   | quiet            // The board isn't sending, so nobody has confirmed its list.
   | missing(Roster)  // The drink needs these boards, which aren't on the list.
+  | busy(Drink)      // The panel is making this drink.
 
-// Returns why the board refuses to start the drink, or none if it starts it.
+// Returns why the board's list rules out the drink, or none if it allows it.
 pub fn refusal(board: Board, drink: Drink) -> Refusal? {
   // A board starts a drink just when it's sending, and has every required board on its list.
   claim (result is none)

@@ -1,7 +1,7 @@
 // The text of the table that the command prints.
 import ./board { Board, Frame }
 import ./bus { Bus, Faults }
-import ./drinks { Drink }
+import ./drinks { Drink, Refusal }
 import ./roster { BoardId }
 
 // The widths that depend on the run.
@@ -62,11 +62,15 @@ pub fn order_note(board: Board, drink: Drink) -> Text {
   name = board.id.name
   match drinks.refusal(board, drink) {
     none => note("{name} starts {drink.name}")
-    some(:quiet) => note("{name} refuses {drink.name}: it's off the bus")
-    some(:missing(boards)) => {
-      names = boards.ids().map(id => id.name).join(", ")
-      note("{name} refuses {drink.name}: missing {names}")
-    }
+    some(reason) => note("{name} refuses {drink.name}: {explain(reason)}")
+  }
+}
+
+fn explain(reason: Refusal) -> Text {
+  match reason {
+    :quiet => "it's off the bus"
+    :missing(boards) => "missing {boards.ids().map(id => id.name).join(", ")}"
+    :busy(drink) => "busy with {drink.name}"
   }
 }
 

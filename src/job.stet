@@ -1,0 +1,126 @@
+// The rules that each board follows for drinks that take time. The panel leads a drink by naming it
+// in its frames, and the other boards that it needs work on it for as long as they hear that.
+//
+// A job reads its board's list and never changes it. In every slot, put `named_drink` in any frame
+// that the board sends, and call the job's `end_slot` after the board's.
+import ./board { Board, Frame }
+import ./drinks { Drink, Refusal }
+import ./roster { BoardId }
+
+pub type Rounds = Int where it >= 1
+type FrameCount = Int where it >= 0
+
+// A board's part in a timed drink.
+pub type Job =
+  | idle
+  | leading(Drink, FrameCount)  // The panel will name the drink in this many more frames.
+  | waiting(Drink)              // The panel has named no drink, and waits to hear from everyone.
+  | working(Drink)              // Another board has begun the drink.
+
+// What a board does about a drink in a slot.
+pub type Event =
+  | begins(Drink)
+  | refuses(Drink, Refusal)
+  | stops(Drink, Refusal)
+  | ends(Drink)
+  | serves(Drink)
+
+// Returns the drink that the board is making.
+pub fn Job.drink(self) -> Drink? {
+  match self {
+    :idle => none
+    :leading(drink, _) | :waiting(drink) | :working(drink) => drink
+  }
+}
+
+// Returns the drink that the board's next frame names.
+pub fn Job.named_drink(self) -> Drink? {
+  if self is :leading(drink, frames) and frames > 0 { drink } else { none }
+}
+
+// Returns why the panel refuses the order, or none if it starts the drink. An order without rounds
+// takes no time.
+pub fn Job.take_order(edit self, panel: Board, drink: Drink, rounds: Rounds?) -> Refusal? {
+  // The panel starts a drink just when its list allows that and it's making nothing.
+  claim (result is none) == (drinks.is_available(panel, drink) and old self == :idle)
+
+  // Being busy is the last reason that it gives.
+  claim if not drinks.is_available(panel, drink) { result == drinks.refusal(panel, drink) }
+
+  // Only a timed order that's started changes what it's making.
+  claim if result is none and rounds is some(count) {
+    self == :leading(drink, count)
+  } else {
+    self == old self
+  }
+
+  if drinks.refusal(panel, drink) is some(reason) { return reason }
+  if @drink() is some(current) { return :busy(current) }
+  if rounds is some(count) { self = :leading(drink, count) }
+  none
+}
+
+// Takes in `owner`'s slot, given the board as it is after that slot, and what the board heard.
+pub fn Job.end_slot(edit self, board: Board, owner: BoardId, heard: Frame?) -> Event? {
+  // A board that's off the bus, or lacks a board that the drink needs, isn't making it.
+  claim if @drink() is some(drink) {
+    board.mode == :member and drink.needs.ids().all(id => board.live.has(id))
+  }
+
+  // It stops a drink in the very slot in which that happens, and for no other reason.
+  claim every drink: Drink {
+    (result is some(:stops(stopped, _)) and stopped == drink)
+      == ((old self).drink() == drink and not drinks.is_available(board, drink))
+  }
+
+  // It takes up a drink just when it was making nothing, hears the panel name one that needs it,
+  // and has the boards for that.
+  claim every drink: Drink {
+    (result == :begins(drink))
+      == (old self == :idle
+        and board.id != :panel
+        and owner == :panel
+        and heard?.drink == drink
+        and drink.needs.has(board.id)
+        and drinks.is_available(board, drink))
+  }
+
+  // What it's making changes only as the event says.
+  claim @drink() == match result {
+    some(:begins(drink)) => drink
+    some(_) => none
+    none => (old self).drink()
+  }
+
+  if @drink() is some(drink) and drinks.refusal(board, drink) is some(reason) {
+    self = :idle
+    return :stops(drink, reason)
+  }
+
+  panels_frame = if owner == :panel and board.id != :panel { heard } else { none }
+  match self {
+    :idle => if panels_frame?.drink is some(drink) { return @decide(board, drink) }
+    :working(drink) => if panels_frame is some(frame) and frame.drink is none {
+      self = :idle
+      return :ends(drink)
+    }
+    // The panel is still on the bus, so it has sent a frame in its slot, whatever it heard.
+    :leading(drink, frames) => if owner == :panel {
+      self = if frames > 0 { :leading(drink, frames - 1) } else { :waiting(drink) }
+    }
+    :waiting(drink) => if owner.next() == :panel {
+      self = :idle
+      return :serves(drink)
+    }
+  }
+
+  none
+}
+
+// Begins or refuses a drink that the panel has named, if the board has any part in it.
+fn Job.decide(edit self, board: Board, drink: Drink) -> Event? {
+  if board.mode != :member or not drink.needs.has(board.id) { return none }
+  if drinks.refusal(board, drink) is some(reason) { return :refuses(drink, reason) }
+  self = :working(drink)
+  :begins(drink)
+}

@@ -1,0 +1,100 @@
+import ./roster { Roster, everyone }
+
+// Returns a board that has just joined the bus, with these boards on its list.
+fn member(id: BoardId, live: Roster) -> Board {
+  var board = Board.new(id)
+  _ = board.begin_slot(id)
+  var owner = id.next()
+  while owner != id {
+    if live.has(owner) { board.end_slot(owner, Frame { live: live.minus(id) }) }
+    owner = owner.next()
+  }
+
+  expect board.begin_slot(id) == Frame { live }
+  board
+}
+
+const plain = Frame { live: everyone }
+const names_tea = Frame { live: everyone, drink: :tea }
+
+test "the panel names a drink once a round, and serves it three slots after it names none" {
+  panel = member(:panel, everyone)
+  var job = Job.idle, named = List<Drink?>(), events = List<(Int, Event)>()
+  expect job.take_order(panel, :tea, 2) is none
+  for slot in 0..16 {
+    owner = BoardId.all[slot % 4]
+    if owner == :panel { named.push(job.named_drink()) }
+
+    // It needn't hear its own frames.
+    heard: Frame? = if owner == :panel { none } else { plain }
+    if job.end_slot(panel, owner, heard) is some(event) { events.push((slot, event)) }
+  }
+
+  expect named == [:tea, :tea, none, none]
+  expect events == [(14, :serves(:tea))]
+}
+
+test "an order without rounds leaves the panel free" {
+  var job = Job.idle
+  expect job.take_order(member(:panel, everyone), :tea, none) is none
+  expect job == :idle
+}
+
+test "a busy panel refuses any order, and gives that reason last" {
+  panel = member(:panel, everyone.minus(:grinder))
+  busy = each(Job.leading(:tea, 1), Job.waiting(:tea))
+  rounds: Rounds? = if each(true, false) { 3 } else { none }
+  var job = copy busy
+  expect job.take_order(panel, :milk, rounds) == :busy(:tea)
+  expect job.take_order(panel, :espresso, rounds) == :missing(Roster.only(:grinder))
+  expect job == busy
+}
+
+test "a board works from the first frame that names its drink, until the panel names none" {
+  pump = member(:pump, everyone)
+  var job = Job.idle
+  expect job.end_slot(pump, :panel, names_tea) == :begins(:tea)
+  expect job.end_slot(pump, :boiler, plain) is none
+  expect job.end_slot(pump, :panel, names_tea) is none
+  expect job.drink() == :tea and job.named_drink() is none
+  expect job.end_slot(pump, :panel, plain) == :ends(:tea)
+  expect job == :idle
+}
+
+test "a board refuses a drink by its own list" {
+  var job = Job.idle
+  expect job.end_slot(member(:pump, everyone.minus(:panel)), :panel, names_tea)
+    == :refuses(:tea, :missing(Roster.only(:panel)))
+  expect job == :idle
+}
+
+test "a board that's off the bus, or isn't needed, decides nothing" {
+  var job = Job.idle
+  expect job.end_slot(each(Board.new(:pump), member(:grinder, everyone)), :panel, names_tea) is none
+  expect job == :idle
+}
+
+test "stopping comes before ending" {
+  var job = Job.working(:tea)
+  expect job.end_slot(member(:boiler, everyone.minus(:panel)), :panel, plain)
+    == :stops(:tea, :missing(Roster.only(:panel)))
+  expect job == :idle
+}
+
+test "stopping comes before serving" {
+  var job = Job.waiting(:espresso)
+  expect job.end_slot(member(:panel, everyone.minus(:grinder)), :grinder, none)
+    == :stops(:espresso, :missing(Roster.only(:grinder)))
+}
+
+test "a reset stops a drink, and the panel doesn't name it again" {
+  var job = Job.leading(:milk, 5)
+  expect job.end_slot(Board.new(:panel), :pump, plain) == :stops(:milk, :quiet)
+  expect job.named_drink() is none
+}
+
+test "losing a board that the drink doesn't need stops nothing" {
+  var job = Job.working(:tea)
+  expect job.end_slot(member(:pump, everyone.minus(:grinder)), :grinder, none) is none
+  expect job.drink() == :tea
+}
