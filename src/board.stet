@@ -48,8 +48,9 @@ pub fn Board.disagreeing(self) -> Int { @disagreed.size() }
 
 fn Board.may_send(self) -> Bool { @mode != :restarting and @agreeing() > @disagreeing() }
 
-// Returns the frame that the board sends in `owner`'s slot, or none if it stays silent.
-pub fn Board.begin_slot(edit self, owner: BoardId) -> Frame? {
+// Returns the frame that the board sends in `owner`'s slot, or none if it stays silent. The frame
+// names `drink`.
+pub fn Board.begin_slot(edit self, owner: BoardId, drink: Drink? = none) -> Frame? {
   // A board sends only in its own slot.
   claim if owner != @id { result is none and self == old self }
 
@@ -62,6 +63,7 @@ pub fn Board.begin_slot(edit self, owner: BoardId) -> Frame? {
 
   // It attaches its list, with itself on it.
   claim if result is some(frame) { frame.live == (old @live).plus(@id) and @live == frame.live }
+  claim if result is some(frame) { frame.drink == drink }
 
   // If it doesn't send, it forgets its list and listens. Either way, the counts start again.
   claim if owner == @id and result is none { @mode == :listening and @live == nobody }
@@ -75,7 +77,7 @@ pub fn Board.begin_slot(edit self, owner: BoardId) -> Frame? {
   }
 
   self = Board { id: @id, mode: :member, live: @live.plus(@id), agreed: nobody, disagreed: nobody }
-  Frame { live: @live }
+  Frame { live: @live, drink }
 }
 
 // Returns whether the board has neither counted a frame nor been told of a board, leaving `owner`
@@ -188,10 +190,10 @@ pub spec fn Board.has_counted(self, peer: BoardId) -> Bool {
   @agreed.has(peer) or @disagreed.has(peer)
 }
 
-// Returns the frame that the board would send if its slot began now.
-pub spec fn Board.next_frame(self) -> Frame? {
+// Returns the frame that the board would send if its slot began now, naming `drink`.
+pub spec fn Board.next_frame(self, drink: Drink?) -> Frame? {
   var board = self
-  board.begin_slot(@id)
+  board.begin_slot(@id, drink)
 }
 
 // Returns the board as it is once it has been run for `owner`'s slot.

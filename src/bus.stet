@@ -1,5 +1,7 @@
 // The simulated network: four boards on one wire, run a slot at a time.
 import ./board { Board, Frame }
+import ./drinks { Drink, Refusal }
+import ./job { Event, Job, Rounds }
 import ./roster { BoardId, Roster, nobody }
 
 // What goes wrong in one slot.
@@ -8,11 +10,20 @@ pub data Faults {
   reset: Roster = nobody,      // These boards are down for the slot, and lose all that they knew.
 }
 
+// What happened in one slot.
+pub data Outcome {
+  wire: Frame?,         // the frame that was sent
+  events: [Event?; 4],  // what each board did about a drink
+}
+
+pub fn Outcome.event(self, id: BoardId) -> Event? { @events[Int(id)] }
+
 // Once the faults stop, all four boards are back within this many slots.
 const recovery_slots = 12
 
 pub type Bus {
   boards: [Board; 4],
+  jobs: [Job; 4],
   pub readonly owner: BoardId,  // whose slot is next
 }
   claim @boards[0].id == :boiler and @boards[1].id == :pump
@@ -25,7 +36,7 @@ pub fn Bus.cold() -> Bus {
   claim every id: BoardId { result.board(id) == Board.new(id) }
 
   boards = [Board.new(:boiler), Board.new(:pump), Board.new(:grinder), Board.new(:panel)]
-  Bus { boards, owner: :boiler }
+  Bus { boards, jobs: [Job.idle; 4], owner: :boiler }
 }
 
 // Returns a machine that has been running without faults, at the start of a round.
@@ -41,9 +52,17 @@ pub fn Bus.board(self, id: BoardId) -> Board {
   @boards[Int(id)]
 }
 
-// Runs the next slot, and returns the frame that was on the wire. Every board gets the chance to
-// send, so it's the boards that keep to their slots, and not the wire that makes them.
-pub fn Bus.run_slot(edit self, faults: Faults) -> Frame? {
+pub fn Bus.job(self, id: BoardId) -> Job { @jobs[Int(id)] }
+
+// Puts an order to the panel, between slots. Returns why it's refused, or none if it's started.
+pub fn Bus.order(edit self, drink: Drink, rounds: Rounds?) -> Refusal? {
+  panel = @board(:panel)
+  @jobs[Int(panel.id)].take_order(panel, drink, rounds)
+}
+
+// Runs the next slot. Every board gets the chance to send, so it's the boards that keep to their
+// slots, and not the wire that makes them.
+pub fn Bus.run_slot(edit self, faults: Faults) -> Outcome {
   // No two boards talk at once.
   claim never panics
 
@@ -51,8 +70,7 @@ pub fn Bus.run_slot(edit self, faults: Faults) -> Frame? {
   claim @owner == (old @owner).next()
 
   // The frame on the wire is the owner's, and a board that's being reset sends nothing.
-  claim result
-    == if faults.reset.has(old @owner) { none } else { (old self).board(old @owner).next_frame() }
+  claim result.wire == if faults.reset.has(old @owner) { none } else { (old self).owners_frame() }
 
   // A reset board forgets everything. Every other board is run once, and hears what's on the wire
   // unless it misses the frame.
@@ -61,8 +79,7 @@ pub fn Bus.run_slot(edit self, faults: Faults) -> Frame? {
       == if faults.reset.has(id) {
         Board.new(id)
       } else {
-        heard = if faults.missed_by.has(id) { none } else { result }
-        (old self).board(id).after_slot(old @owner, heard)
+        (old self).board(id).after_slot(old @owner, faults.heard_by(id, result.wire))
       }
   }
 
@@ -70,14 +87,17 @@ pub fn Bus.run_slot(edit self, faults: Faults) -> Frame? {
   for edit board in @boards {
     if faults.reset.has(board.id) {
       board = Board.new(board.id)
-    } else if board.begin_slot(@owner) is some(frame) {
+    } else if board.begin_slot(@owner, @jobs[Int(board.id)].named_drink()) is some(frame) {
       if wire is not none { panic("two boards sent in one slot") }
       wire = frame
     }
   }
 
-  for edit board in @boards {
-    board.end_slot(@owner, if faults.missed_by.has(board.id) { none } else { wire })
+  var events: [Event?; 4] = [none; 4]
+  for at in 0..4 {
+    heard = if faults.missed_by.has(@boards[at].id) { none } else { wire }
+    @boards[at].end_slot(@owner, heard)
+    events[at] = @jobs[at].end_slot(@boards[at], @owner, heard)
   }
 
   prove every id: BoardId { @boards[Int(id)].is_in_step(@owner.next()) } by {
@@ -93,7 +113,16 @@ pub fn Bus.run_slot(edit self, faults: Faults) -> Frame? {
   }
 
   @owner = @owner.next()
-  wire
+  Outcome { wire, events }
+}
+
+pub spec fn Faults.heard_by(self, id: BoardId, wire: Frame?) -> Frame? {
+  if @missed_by.has(id) { none } else { wire }
+}
+
+// Returns the frame that the next slot's owner sends, unless it's reset.
+pub spec fn Bus.owners_frame(self) -> Frame? {
+  @board(@owner).next_frame(@job(@owner).named_drink())
 }
 
 // Returns the bus as it is after its next slot.
@@ -103,8 +132,11 @@ pub spec fn Bus.after(self, faults: Faults) -> Bus {
   bus
 }
 
-// Returns the frame that's on the wire in the next slot.
-pub spec fn Bus.next_frame(self, faults: Faults) -> Frame? {
+// Returns what happens in the next slot.
+pub spec fn Bus.next_outcome(self, faults: Faults) -> Outcome {
   var bus = self
   bus.run_slot(faults)
 }
+
+// Returns the frame that's on the wire in the next slot.
+pub spec fn Bus.next_frame(self, faults: Faults) -> Frame? { @next_outcome(faults).wire }

@@ -4,7 +4,7 @@ import ./roster { everyone }
 fn traffic(take bus: Bus, faults: [Faults], calm: Size) -> Text {
   var lists = List<Text>()
   for slot in 0..faults.size + calm {
-    frame = bus.run_slot(faults.get(slot) else Faults {})
+    frame = bus.run_slot(faults.get(slot) else Faults {}).wire
     lists.push(if frame is some(sent) { sent.live.letters() } else { "." })
   }
 
@@ -19,7 +19,10 @@ test "after a cold start, the boards listen for a round and then join in turn" {
 
 test "without faults, every round is the same" {
   var bus = Bus.warm()
-  for _ in 0..4 { expect bus.run_slot(Faults {}) == Frame { live: everyone } }
+  for _ in 0..4 {
+    expect bus.run_slot(Faults {}).wire == Frame { live: everyone }
+  }
+
   expect bus == Bus.warm()
 }
 
@@ -54,6 +57,54 @@ test "a board that's reset in its own slot sends nothing, and forgets all that i
   var bus = Bus.warm()
   for _ in 0..each(0..4) { _ = bus.run_slot(Faults {}) }
   owner = bus.owner
-  expect bus.run_slot(Faults { reset: Roster.only(owner) }) is none
+  expect bus.run_slot(Faults { reset: Roster.only(owner) }).wire is none
   expect bus.board(owner) == Bus.cold().board(owner)
+}
+
+// Orders a timed drink before slot 0, and runs a slot for each of the faults and then calm ones.
+// Returns each slot in which a board did something about the drink.
+fn drink_events(drink: Drink, rounds: Rounds, faults: [Faults]) -> List<(Int, BoardId, Event)> {
+  var bus = Bus.warm(), events = List<(Int, BoardId, Event)>()
+  expect bus.order(drink, rounds) is none
+  for slot in 0..20 {
+    outcome = bus.run_slot(faults.get(slot) else Faults {})
+    for id in BoardId.all {
+      if outcome.event(id) is some(event) { events.push((slot, id, event)) }
+    }
+  }
+
+  events
+}
+
+// Returns the faults of a run that's calm until this slot.
+fn in_slot(slot: Size, faults: Faults) -> List<Faults> { List.filled(slot, Faults {}) + [faults] }
+
+test "the boards that a drink needs work on it for its rounds, and then the panel serves it" {
+  expect drink_events(:tea, 2, []) == [
+    (3, :boiler, :begins(:tea)),
+    (3, :pump, :begins(:tea)),
+    (11, :boiler, :ends(:tea)),
+    (11, :pump, :ends(:tea)),
+    (14, :panel, :serves(:tea)),
+  ]
+}
+
+test "the boiler stops when the pump dies halfway through a tea" {
+  no_pump = Refusal.missing(Roster.only(:pump))
+  expect drink_events(:tea, 3, in_slot(6, Faults { reset: Roster.only(:pump) })) == [
+    (3, :boiler, :begins(:tea)),
+    (3, :pump, :begins(:tea)),
+    (6, :pump, :stops(:tea, :quiet)),
+    (9, :boiler, :stops(:tea, no_pump)),
+    (9, :panel, :stops(:tea, no_pump)),
+  ]
+}
+
+test "a board learns nothing from a frame that it misses" {
+  expect drink_events(:milk, 2, in_slot(3, missed_by([:boiler])))
+    == [(4, :panel, :stops(:milk, :missing(Roster.only(:boiler))))]
+}
+
+test "a panel that's deaf in its own slot still counts the round" {
+  expect drink_events(:milk, 1, in_slot(3, missed_by([:panel]))) == drink_events(:milk, 1, [])
 }

@@ -13,7 +13,7 @@ data World {
 
 fn World.after(self, faults: Faults) -> World {
   var bus = @bus, slots_to_listen = @slots_to_listen
-  wire = bus.run_slot(faults)
+  wire = bus.run_slot(faults).wire
   owner = @bus.owner
   if wire is not none {
     expect slots_to_listen[Int(owner)] == 0 and not faults.reset.has(owner)

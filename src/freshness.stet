@@ -23,7 +23,7 @@ pub proof fn a_slot_keeps_it_fresh(before: Board, owner: BoardId, heard: Frame?,
   require is_fresh(before, owner, last)
 
   spec had_frame = if owner == before.id {
-    before.next_frame() is not none
+    before.next_frame(none) is not none
   } else {
     heard is not none
   }

@@ -45,7 +45,7 @@ fn simulate_bus(options: Options, print: fn([u8]) fails io.Error) {
     }
 
     before = bus
-    wire = bus.run_slot(faults)
+    wire = bus.run_slot(faults).wire
     print(layout.row(slot, before.owner, wire, bus))
     print(report.fault_notes(before, faults, wire))
     print(report.vote_note(before.board(before.owner), bus.board(before.owner)))

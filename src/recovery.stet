@@ -43,7 +43,7 @@ spec fn calm(bus: Bus) -> Bus {
   bus.after(Faults {})
 }
 
-spec fn frame_of(bus: Bus) -> Frame? { bus.board(bus.owner).next_frame() }
+spec fn frame_of(bus: Bus) -> Frame? { bus.owners_frame() }
 
 // Returns whether the board's last slot is among the last `slots`.
 spec fn is_recent(bus: Bus, id: BoardId, slots: Int) -> Bool {
