@@ -2,11 +2,11 @@
 import ./board { Board }
 import ./roster { Roster, nobody }
 
-pub table Drink | letter: Str | needs: Roster {
-  espresso      | "e"         | Roster.of([:boiler, :pump, :grinder, :panel])
-  tea           | "t"         | Roster.of([:boiler, :pump, :panel])
-  milk          | "m"         | Roster.of([:boiler, :panel])
-  water         | "w"         | Roster.of([:pump, :panel])
+pub table Drink | letter: Str | capital: Str | needs: Roster {
+  espresso      | "e"         | "E"          | Roster.of([:boiler, :pump, :grinder, :panel])
+  tea           | "t"         | "T"          | Roster.of([:boiler, :pump, :panel])
+  milk          | "m"         | "M"          | Roster.of([:boiler, :panel])
+  water         | "w"         | "W"          | Roster.of([:pump, :panel])
 }
 
 pub type Refusal =

@@ -11,13 +11,15 @@ type SlotCount = Int where it >= 1, "must be at least 1"
 // Simulates how an espresso machine's boards agree on which of them are working.
 data Options {
   slots: SlotCount = 20,  // how many slots to run
-  cold: Bool,  // start with the machine just switched on, and not already running
-  misses: List<Spell>,  // these boards hear nothing in these slots, as in pump,panel@4 or all@4-7
-  resets: List<Spell>,  // these boards are reset, and stay down through these slots
-  orders: List<Order>,  // ask the panel for a drink at the end of a slot, as in espresso@5
-  miss_rate: Chance = 0.0,  // the chance that each board misses each frame
+  cold: Bool,             // start with the machine just switched on, and not already running
+  misses: List<Spell>,    // these boards hear nothing in these slots, as in pump,panel@4 or all@4-7
+  resets: List<Spell>,    // these boards are reset, and stay down through these slots
+  // ask the panel for a drink at the end of a slot, as in espresso@5, or as in tea@5+3 for one that
+  // takes 3 rounds and stops if it loses a board
+  orders: List<Order>,
+  miss_rate: Chance = 0.0,   // the chance that each board misses each frame
   reset_rate: Chance = 0.0,  // the chance that each board is reset in each slot
-  seed: Int = 1,  // chooses the random faults
+  seed: Int = 1,             // chooses the random faults
 }
   where misses.all(spell => spell.first < slots), "a --miss is after the last slot: raise --slots",
     resets.all(spell => spell.first < slots), "a --reset is after the last slot: raise --slots",
@@ -27,7 +29,7 @@ Options is cli.Cli {
   slots as "-n --slots N"
   misses as "--miss BOARDS@SLOTS"
   resets as "--reset BOARDS@SLOTS"
-  orders as "--order DRINK@SLOT"
+  orders as "--order DRINK@SLOT[+ROUNDS]"
   miss_rate as "--miss-rate P"
   reset_rate as "--reset-rate P"
 }
@@ -45,12 +47,15 @@ fn simulate_bus(options: Options, print: fn([u8]) fails io.Error) {
     }
 
     before = bus
-    wire = bus.run_slot(faults).wire
-    print(layout.row(slot, before.owner, wire, bus))
-    print(report.fault_notes(before, faults, wire))
+    outcome = bus.run_slot(faults)
+    print(layout.row(slot, before.owner, outcome.wire, bus))
+    print(report.fault_notes(before, faults, outcome.wire))
     print(report.vote_note(before.board(before.owner), bus.board(before.owner)))
+    print(report.drink_notes(outcome))
     for order in options.orders {
-      if order.slot == slot { print(report.order_note(bus.board(:panel), order.drink)) }
+      if order.slot != slot { continue }
+      refusal = bus.order(order.drink, order.rounds)
+      print(report.order_note(order.drink, refusal))
     }
   }
 }

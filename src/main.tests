@@ -149,12 +149,72 @@ test "the panel starts a drink only if its boards are on the list" with scenario
   })
 }
 
+test "a timed drink shows in the frame, and as a capital from the row after its order"
+    with scenarios {
+  expected = """
+       2  grinder  BPGN   BPGN 3:0 etmw   BPGN 2:0 etmw   BPGN 1:0 etmw   BPGN 4:0 etmw
+          * panel starts milk
+       3  panel    BPGN+m BPGN 4:0 etMw   BPGN 3:0 etmw   BPGN 2:0 etmw   BPGN 1:0 etMw
+          * boiler begins milk
+    """
+  with_tool(() => { expect rows("-n 4 --order milk@2+1").contains(expected) })
+}
+
+test "orders in one slot are taken as given, and only a timed one makes the panel busy"
+    with scenarios {
+  with_tool(() => {
+    expect notes("-n 1 --order water@0 --order tea@0+1 --order milk@0 --order tea@0+1") == [
+      "panel starts water",
+      "panel starts tea",
+      "panel refuses milk: busy with tea",
+      "panel refuses tea: busy with tea",
+    ]
+  })
+}
+
+test "a board that has stopped a drink refuses the panel's next frame for it" with scenarios {
+  with_tool(() => {
+    expect notes("-n 10 --order tea@2+3 --miss boiler@5")[3..] == [
+      "boiler misses the frame",
+      "boiler stops tea: missing pump",
+      "boiler refuses tea: missing pump, panel",
+      "boiler goes quiet: 1 agreeing, 2 disagreeing",
+      "pump stops tea: missing boiler",
+      "panel stops tea: missing boiler",
+    ]
+  })
+}
+
+test "a board that's still on a stopped drink doesn't begin the next one" with scenarios {
+  with_tool(() => {
+    expect notes("-n 9 --order espresso@2+3 --miss panel@6 --order milk@6+1")[4..] == [
+      "panel misses the frame",
+      "panel stops espresso: missing grinder",
+      "panel starts milk",
+      "boiler stops espresso: missing panel",
+      "pump stops espresso: missing panel",
+      "grinder stops espresso: missing panel",
+      "panel stops milk: missing boiler",
+    ]
+  })
+}
+
+test "a drink isn't served if a board that has ended it is gone before the panel hears from it"
+    with scenarios {
+  with_tool(() => {
+    expect notes("-n 12 --order water@2+1 --reset pump@8")[2..]
+      == ["pump ends water", "pump is reset", "panel stops water: missing pump"]
+  })
+}
+
 test "an event that's malformed or would never happen is refused" with scenarios {
   with_tool(() => {
     expect complaint("--miss kettle@1").contains("--miss must be boards and slots")
     expect complaint("--miss pump@20").contains("a --miss is after the last slot")
     expect complaint("-n 5 --reset pump@5-6").contains("a --reset is after the last slot")
     expect complaint("--order cocoa@1").contains("--order must be espresso, tea, milk or water")
+    expect complaint("--order tea@5+0").contains("--order must be")
+    expect complaint("--order tea@20+1").contains("an --order is after the last slot")
     expect complaint("--order tea@20").contains("an --order is after the last slot")
   })
 }

@@ -1,7 +1,8 @@
 // The text of the table that the command prints.
 import ./board { Board, Frame }
-import ./bus { Bus, Faults }
+import ./bus { Bus, Faults, Outcome }
 import ./drinks { Drink, Refusal }
+import ./job { Event, Job }
 import ./roster { BoardId }
 
 // The widths that depend on the run.
@@ -22,8 +23,8 @@ pub fn Layout.heading(self) -> Text {
 
 // Returns the line for one slot, given the bus after it.
 pub fn Layout.row(self, slot: Int, owner: BoardId, wire: Frame?, bus: Bus) -> Text {
-  sent = if wire is some(frame) { frame.live.letters() } else { "none" }
-  @columns("{slot}", owner.name, sent, BoardId.all.map(id => cell(bus.board(id))))
+  sent = if wire is some(frame) { frame_text(frame) } else { "none" }
+  @columns("{slot}", owner.name, sent, BoardId.all.map(id => cell(bus.board(id), bus.job(id))))
 }
 
 // Returns a line for each fault that made a difference, given the bus before the slot.
@@ -57,12 +58,31 @@ pub fn vote_note(before: Board, after: Board) -> Text {
   }
 }
 
-// Returns a line that says whether the board starts the drink.
-pub fn order_note(board: Board, drink: Drink) -> Text {
-  name = board.id.name
-  match drinks.refusal(board, drink) {
-    none => note("{name} starts {drink.name}")
-    some(reason) => note("{name} refuses {drink.name}: {explain(reason)}")
+// Returns a line for each board that did something about a drink in the slot.
+pub fn drink_notes(outcome: Outcome) -> Text {
+  var notes = ""
+  for id in BoardId.all {
+    if outcome.event(id) is some(event) { notes += note("{id.name} {describe(event)}") }
+  }
+
+  notes
+}
+
+// Returns a line with the panel's answer to an order.
+pub fn order_note(drink: Drink, refusal: Refusal?) -> Text {
+  match refusal {
+    none => note("panel starts {drink.name}")
+    some(reason) => note("panel refuses {drink.name}: {explain(reason)}")
+  }
+}
+
+fn describe(event: Event) -> Text {
+  match event {
+    :begins(drink) => "begins {drink.name}"
+    :refuses(drink, reason) => "refuses {drink.name}: {explain(reason)}"
+    :stops(drink, reason) => "stops {drink.name}: {explain(reason)}"
+    :ends(drink) => "ends {drink.name}"
+    :serves(drink) => "serves {drink.name}"
   }
 }
 
@@ -81,17 +101,30 @@ fn Layout.columns(self, slot: Str, owner: Str, frame: Str, cells: [Text]) -> Tex
   "{slot.pad_start(@slot_width)}  {owner.pad_end(9)}{frame.pad_end(7)}{boards.trim_end()}\n"
 }
 
-fn cell(board: Board) -> Text {
+fn frame_text(frame: Frame) -> Text {
+  list = frame.live.letters()
+  if frame.drink is some(drink) { "{list}+{drink.letter}" } else { list }
+}
+
+fn cell(board: Board, job: Job) -> Text {
   view = "{board.live.letters()} {board.agreeing()}:{board.disagreeing()}"
   match board.mode {
     :restarting => "restarting"
     :listening => "{view} quiet"
-    :member => "{view} {drink_letters(board)}"
+    :member => "{view} {drink_letters(board, job)}"
   }
 }
 
-fn drink_letters(board: Board) -> Text {
+fn drink_letters(board: Board, job: Job) -> Text {
   Drink.all
-    .map(drink => if drinks.is_available(board, drink) { drink.letter } else { "-" })
+    .map(drink => {
+      if job.drink() == drink {
+        drink.capital
+      } else if drinks.is_available(board, drink) {
+        drink.letter
+      } else {
+        "-"
+      }
+    })
     .join("")
 }

@@ -1,5 +1,6 @@
 // Events that the user schedules on the command line.
 import ./drinks { Drink }
+import ./job { Rounds }
 import ./roster { BoardId, Roster, everyone, nobody }
 
 pub type Slot = Int where it >= 0
@@ -27,19 +28,25 @@ pub Spell is FromText {
   }
 }
 
-// A press of a drink's button at the end of a slot, as in "espresso@5".
-pub data Order { drink: Drink, slot: Slot }
+// A press of a drink's button at the end of a slot, as in "espresso@5". A timed order also has its
+// rounds, as in "tea@5+3".
+pub data Order { drink: Drink, slot: Slot, rounds: Rounds? = none }
 
 pub Order is Shown {
-  fn text(self) -> Text { "{@drink.name}@{@slot}" }
+  fn text(self) -> Text {
+    "{@drink.name}@{@slot}" + if @rounds is some(count) { "+{count}" } else { "" }
+  }
 }
 
 pub Order is FromText {
-  misfit = "must be espresso, tea, milk or water, and a slot, such as tea@5"
+  misfit = "must be espresso, tea, milk or water, and a slot, such as tea@5, "
+    + "or tea@5+3 for 1 or more rounds"
 
   fn read(text: Str) -> Order? {
-    (name, slot) = text.cut('@')
-    Order { drink: try Drink.from_name(name), slot: try parse_slot(try slot) }
+    (name, timing) = text.cut('@')
+    (slot, length) = (try timing).cut('+')
+    rounds: Rounds? = if length is some(digits) { try parse_rounds(digits) } else { none }
+    Order { drink: try Drink.from_name(name), slot: try parse_slot(slot), rounds }
   }
 }
 
@@ -51,6 +58,8 @@ fn parse_boards(names: Str) -> Roster? {
 }
 
 fn parse_slot(digits: Str) -> Slot? { Slot.of(try digits.parse_digits(10)) }
+
+fn parse_rounds(digits: Str) -> Rounds? { Rounds.of(try digits.parse_digits(10)) }
 
 // Returns the boards that any of the spells has in this slot.
 pub fn boards_at(spells: [Spell], slot: Slot) -> Roster {

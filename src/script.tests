@@ -19,5 +19,14 @@ test "spells include both ends, and may overlap or be out of order" {
 
 expect Order.read("tea@5") == Order { drink: :tea, slot: 5 }
 expect Order.read(each("", "tea", "tea@", "tea@1-2", "cocoa@1")) is none
+expect Order.read("tea@5+3") == Order { drink: :tea, slot: 5, rounds: 3 }
+
+test "rounds have to be a whole number from 1" {
+  for rounds in ["", "0", "-1", "+1", "1.5", "1+1", " 1", "x", "9223372036854775808"] {
+    expect Order.read("tea@5+{rounds}") is none
+  }
+
+  expect Order.read("tea@+5") is none
+}
 
 test "an order reads back from its text" (order: Order) { expect Order.read("{order}") == order }

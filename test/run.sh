@@ -8,6 +8,7 @@ expect_text() {
 
 "$PROGRAM" --help > out
 expect_text out usage
+expect_text out tea@5+3
 
 "$PROGRAM" --cold --slots 8 > out
 expect_text out '7  panel    BPGN   BPGN 4:0 etmw'
