@@ -5,6 +5,7 @@ import ./bus { Bus, Faults }
 import ./noise { Chance, Noise }
 import ./report { Layout }
 import ./script { Order, Spell }
+import ./tally { Tally }
 
 type SlotCount = Int where it >= 1, "must be at least 1"
 
@@ -37,6 +38,7 @@ Options is cli.Cli {
 fn simulate_bus(options: Options, print: fn([u8]) fails io.Error) {
   var bus = if options.cold { Bus.cold() } else { Bus.warm() }
   var noise = Noise.new(options.miss_rate, options.reset_rate, options.seed)
+  var tally = Tally.new()
   layout = Layout.new(options.slots - 1)
   print(layout.heading())
   for slot in 0..options.slots {
@@ -52,11 +54,17 @@ fn simulate_bus(options: Options, print: fn([u8]) fails io.Error) {
     print(report.fault_notes(before, faults, outcome.wire))
     print(report.vote_note(before.board(before.owner), bus.board(before.owner)))
     print(report.drink_notes(outcome))
+    tally.count_event(outcome.event(:panel))
     for order in options.orders {
       if order.slot != slot { continue }
       refusal = bus.order(order.drink, order.rounds)
       print(report.order_note(order.drink, refusal))
+      tally.count_answer(order, refusal)
     }
+  }
+
+  if options.orders.any(order => order.rounds is not none) {
+    print(report.summary(tally, bus.job(:panel)))
   }
 }
 

@@ -4,6 +4,7 @@ import ./bus { Bus, Faults, Outcome }
 import ./drinks { Drink, Refusal }
 import ./job { Event, Job }
 import ./roster { BoardId }
+import ./tally { Tally }
 
 // The widths that depend on the run.
 pub type Layout { slot_width: Int }
@@ -74,6 +75,13 @@ pub fn order_note(drink: Drink, refusal: Refusal?) -> Text {
     none => note("panel starts {drink.name}")
     some(reason) => note("panel refuses {drink.name}: {explain(reason)}")
   }
+}
+
+// Returns the lines that close a run with a timed order, given the panel's job at its end.
+pub fn summary(tally: Tally, job: Job) -> Text {
+  unfinished = if job == :idle { 0 } else { 1 }
+  "\nTimed orders: {tally.served} served, {tally.stopped} stopped, {tally.refused} refused, "
+    + "{unfinished} unfinished\n"
 }
 
 fn describe(event: Event) -> Text {
