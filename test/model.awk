@@ -1,8 +1,9 @@
-# A plain model of the boards, written from SPEC.md and NOTES.md. It works out every line of the
-# command's table from the faults and orders, and passes each slot on only if it matches.
+# A plain model of the boards, written from SPEC.md, README.md and NOTES.md. It works out every line
+# of the command's table from the faults and orders, and passes each slot on only if it matches.
 #
-#   options  the command's options, of which it reads --cold, --miss, --reset and --order
-#   noisy    1 if the faults are random, so that it has to take them from the table's own notes
+#   options       the command's options, of which it reads --cold, --miss, --reset and --order
+#   options_file  a file of more options, if they're too long for one argument
+#   noisy         1 if the faults are random, so that it has to take them from the table's own notes
 
 BEGIN {
   split("boiler pump grinder panel", name)
@@ -11,6 +12,7 @@ BEGIN {
   needs["espresso"] = "BPGN"; needs["tea"] = "BP-N"; needs["milk"] = "B--N"; needs["water"] = "-P-N"
   for (b = 1; b <= 4; b++) { number[name[b]] = b; start(b, "member", "BPGN"); agreeing[b] = 5 - b }
 
+  if (options_file) while ((getline line < options_file) > 0) options = options " " line
   words = split(options, word)
   for (w = 1; w <= words; w++) {
     if (word[w] == "--cold") for (b = 1; b <= 4; b++) start(b, "restarting", "----")
@@ -18,7 +20,8 @@ BEGIN {
     if (word[w] == "--reset") schedule(resets, word[w + 1])
     if (word[w] == "--order") {
       split(word[w + 1], part, "@")
-      orders[part[2]] = orders[part[2]] " " part[1]
+      if (split(part[2], timing, "+") == 2) has_timed_order = 1
+      orders[timing[1]] = orders[timing[1]] " " part[1] "+" (timing[2] + 0)
     }
   }
   slot = 0
@@ -96,16 +99,58 @@ function menu(boards,    d, text) {
   return menus[boards]
 }
 
-function cell(b,    drinks) {
+function cell(b,    drinks, initial) {
   if (mode[b] == "restarting") return "restarting"
   drinks = mode[b] == "quiet" ? "quiet" : menu(list[b])
+  initial = substr(making[b], 1, 1)
+  if (initial != "") sub(initial, toupper(initial), drinks)
   return list[b] " " agreeing[b] ":" disagreeing[b] " " drinks
 }
 
-function answer(wanted) {
-  if (mode[4] != "member") return "refuses " wanted ": it's off the bus"
-  if (missing(list[4], wanted) == "") return "starts " wanted
-  return "refuses " wanted ": missing " missing(list[4], wanted)
+# Returns why the board can't make the drink, or nothing if it can.
+function obstacle(b, wanted) {
+  if (mode[b] != "member") return "it's off the bus"
+  return missing(list[b], wanted) == "" ? "" : "missing " missing(list[b], wanted)
+}
+
+# An order that takes no time has 0 rounds. For any other, this works out the slot of the panel's
+# first frame that won't name the drink.
+function answer(wanted, rounds,    reason) {
+  reason = obstacle(4, wanted)
+  if (reason == "" && making[4] != "") reason = "busy with " making[4]
+  if (reason != "") {
+    if (rounds) refused++
+    return "refuses " wanted ": " reason
+  }
+
+  if (rounds) {
+    making[4] = wanted
+    for (closing_slot = slot + 1; closing_slot % 4 != 3; closing_slot++) continue
+    closing_slot += 4 * rounds
+  }
+  return "starts " wanted
+}
+
+# Notes what the board does about a drink. `named` is the drink in the slot's frame, if any.
+function tend_drink(b, heard_panel, named,    current) {
+  current = making[b]
+  if (current != "" && obstacle(b, current) != "") {
+    note(name[b] " stops " current ": " obstacle(b, current))
+    making[b] = ""
+    if (b == 4) stopped++
+  } else if (b == 4) {
+    if (current == "" || slot != closing_slot + 3) return
+    note("panel serves " current)
+    making[b] = ""
+    served++
+  } else if (heard_panel && current != "" && named == "") {
+    note(name[b] " ends " current)
+    making[b] = ""
+  } else if (heard_panel && current == "" && named != "") {
+    if (mode[b] != "member" || !has(needs[named], b)) return
+    if (obstacle(b, named) != "") note(name[b] " refuses " named ": " obstacle(b, named))
+    else { note(name[b] " begins " named); making[b] = named }
+  }
 }
 
 function is_missed(b) {
@@ -117,10 +162,11 @@ function is_reset(b) {
 }
 
 # Runs the model for one slot, and returns the lines that the command should have printed.
-function run_slot(    owner, frame, b, count, wanted, i) {
+function run_slot(    owner, frame, named, b, row, count, wanted, order, i) {
   owner = slot % 4 + 1
   notes = vote_note = ""
   frame = is_reset(owner) ? "none" : take_slot(owner)
+  if (owner == 4 && frame != "none" && slot < closing_slot) named = making[4]
 
   for (b = 1; b <= 4; b++) {
     if (is_reset(b)) {
@@ -134,14 +180,27 @@ function run_slot(    owner, frame, b, count, wanted, i) {
   }
 
   if (vote_note != "") note(name[owner] vote_note)
+  for (b = 1; b <= 4; b++) tend_drink(b, owner == 4 && frame != "none" && !is_missed(b), named)
+  row = sprintf("%" slot_width "d  %-9s%-7s%-16s%-16s%-16s%s\n", slot, name[owner],
+    frame (named == "" ? "" : "+" substr(named, 1, 1)), cell(1), cell(2), cell(3), cell(4))
+
   count = (slot in orders) ? split(orders[slot], wanted) : 0
-  for (i = 1; i <= count; i++) note("panel " answer(wanted[i]))
-  return sprintf("%" slot_width "d  %-9s%-7s%-16s%-16s%-16s%s\n", slot, name[owner], frame,
-    cell(1), cell(2), cell(3), cell(4)) notes
+  for (i = 1; i <= count; i++) {
+    split(wanted[i], order, "+")
+    note("panel " answer(order[1], order[2] + 0))
+  }
+  return row notes
 }
 
-function check_slot(    expected) {
+function summary() {
+  if (!has_timed_order) return ""
+  return sprintf("\nTimed orders: %d served, %d stopped, %d refused, %d unfinished\n",
+    served, stopped, refused, making[4] != "")
+}
+
+function check_slot(is_last,    expected) {
   expected = run_slot()
+  if (is_last) expected = expected summary()
   if (printed != expected) {
     printf "expected:\n%sbut got:\n%s", expected, printed > "/dev/stderr"
     failed = 1
@@ -155,11 +214,12 @@ function check_slot(    expected) {
 
 NR == 4 { slot_width = index($0, "slot") + 3; owner_column = index($0, "owner") }
 NR <= 4 { next }
+$0 == "" || $1 == "Timed" { printed = printed $0 "\n"; next }
 $1 != "*" && index($0, $2) != owner_column {
   print "this row isn't under the titles: " $0 > "/dev/stderr"
   failed = 1
   exit 1
 }
-$1 != "*" && printed != "" { check_slot() }
+$1 != "*" && printed != "" { check_slot(0) }
 { printed = printed $0 "\n" }
-END { if (!failed) check_slot() }
+END { if (!failed) check_slot(1) }

@@ -1,0 +1,87 @@
+#!/bin/sh
+# Runs the built program, $PROGRAM, for long noisy runs with timed orders. model.awk works out every
+# line from the faults. Then the drinks' safety is checked against nothing but the printed table.
+set -eu
+
+slots=100000
+
+# Prints orders in no order, of which one in five takes no time.
+orders=$(awk -v slots=$slots '
+  function below(limit) { state = state * 16807 % 2147483647; return state % limit }
+
+  BEGIN {
+    state = 1
+    split("espresso tea milk water", drink)
+    for (i = 0; i < 15000; i++) {
+      rounds = below(5)
+      printf "--order %s@%d%s\n", drink[1 + below(4)], below(slots), rounds ? "+" rounds : ""
+    }
+  }
+')
+
+# Prints the table without its notes on drinks, and with every drink in lower case.
+without_drinks() {
+  grep -vE 'starts|refuses|begins|stops|ends|serves|^Timed|^$' | sed 's/+[etmw]/  /' | tr ETMW etmw
+}
+
+for noise in "--miss-rate 0.02 --reset-rate 0.005" "--miss-rate 0.1 --reset-rate 0.01 --seed 2"; do
+  "$PROGRAM" --slots $slots $noise $orders > table
+
+  # Drinks change no list, count, vote or random fault.
+  "$PROGRAM" --slots $slots $noise | without_drinks > plain
+  without_drinks < table | cmp - plain
+
+  echo "$orders" > orders
+  awk -v options_file=orders -v noisy=1 -f "$(dirname "$0")/model.awk" table > checked
+  [ "$(grep -c '^ *[0-9]' checked)" -eq $slots ] || { echo "$noise: slots are missing"; exit 1; }
+  for note in begins ends serves 'busy with' 'pump refuses' 'stops.*missing' 'stops.*off the'; do
+    grep -q "$note" checked || { echo "$noise: no line says '$note'"; exit 1; }
+  done
+
+  awk '
+    function broken(rule) { print "slot " slot ": " rule ": " $0; exit 1 }
+
+    BEGIN {
+      split("boiler pump grinder panel", name)
+      split("B P G N", letter)
+      needs["E"] = "BPGN"; needs["T"] = "BPN"; needs["M"] = "BN"; needs["W"] = "PN"
+    }
+
+    $1 ~ /^[0-9]+$/ {
+      slot = $1
+      named = toupper(substr($3, 6))
+      if (named != "") frames++
+      field = 4
+      for (b = 1; b <= 4; b++) {
+        making = ""
+        if ($field == "restarting") field++
+        else {
+          list = $field
+          if (match($(field + 2), /[ETMW]/)) making = substr($(field + 2), RSTART, 1)
+          field += 3
+        }
+
+        is_needed = named != "" && index(needs[named], letter[b])
+        if (is_needed && making != named) over[slot + 3, named] = 1
+        if (making == "") continue
+        if ((slot, making) in over) broken("a drink outlived a stop or a failure to begin it")
+        for (i = 1; i <= length(needs[making]); i++) {
+          if (!index(list, substr(needs[making], i, 1))) broken("a drink lacks a board")
+        }
+        worked[b]++
+      }
+    }
+
+    $3 == "stops" { over[slot + 3, toupper(substr($4, 1, 1))] = 1 }
+    $3 == "begins" { for (b = 1; b <= 3; b++) if ($2 == name[b]) worked[b] = 1 }
+
+    $3 == "serves" {
+      for (b = 1; b <= 3; b++) {
+        if (!index(needs[toupper(substr($4, 1, 1))], letter[b])) continue
+        if (!frames || worked[b] != 4 * frames) broken("served without " name[b] " all the way")
+      }
+    }
+
+    $3 == "starts" { frames = 0; for (b = 1; b <= 3; b++) worked[b] = 0 }
+  ' checked
+done
