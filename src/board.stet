@@ -220,4 +220,24 @@ pub proof fn a_slot_keeps_it_in_step(board: Board, owner: BoardId, heard: Frame?
   require board.is_in_step(owner)
 
   claim board.after_slot(owner, heard).is_in_step(owner.next())
+
+  now = board.after_slot(owner, heard)
+  passed = Roster.between(board.id, owner.next())
+  prove every peer: BoardId {
+    now.agreed.has(peer) == (now.live.has(peer) and passed.has(peer))
+      and (passed.has(peer) or not now.disagreed.has(peer))
+  } by {
+    if owner != board.id and board.mode != :restarting and peer != owner {
+      prove passed.has(peer) == Roster.between(board.id, owner).has(peer)
+      prove board.agreed.has(peer) == (board.live.has(peer) and passed.has(peer))
+      prove passed.has(peer) or not board.disagreed.has(peer)
+      prove now.agreed.has(peer) == now.agreed.minus(owner).has(peer)
+      prove now.disagreed.has(peer) == now.disagreed.minus(owner).has(peer)
+      prove now.live.has(peer) == now.live.minus(owner).has(peer)
+      prove not passed.has(peer) or not Roster.between(owner, board.id).has(peer)
+    }
+  }
+
+  roster.same_boards_are_equal(now.agreed, now.live.intersection(passed))
+  roster.same_boards_are_equal(now.disagreed.difference(passed), nobody)
 }

@@ -30,10 +30,14 @@ pub type Bus {
   claim @boards[2].id == :grinder and @boards[3].id == :panel
   // Each board has been run for every slot since its own.
   claim every id: BoardId { @boards[Int(id)].is_in_step(@owner) }
+  // No board is making a drink while it's off the bus, or lacks a board that the drink needs.
+  claim every id: BoardId { @jobs[Int(id)].suits(@boards[Int(id)]) }
 
 // Returns a machine that has just been switched on.
 pub fn Bus.cold() -> Bus {
-  claim every id: BoardId { result.board(id) == Board.new(id) }
+  claim every id: BoardId {
+    result.board(id) == Board.new(id) and result.job(id) == :idle
+  }
 
   boards = [Board.new(:boiler), Board.new(:pump), Board.new(:grinder), Board.new(:panel)]
   Bus { boards, jobs: [Job.idle; 4], owner: :boiler }
@@ -52,10 +56,19 @@ pub fn Bus.board(self, id: BoardId) -> Board {
   @boards[Int(id)]
 }
 
-pub fn Bus.job(self, id: BoardId) -> Job { @jobs[Int(id)] }
+pub fn Bus.job(self, id: BoardId) -> Job {
+  claim result.suits(@board(id))
+
+  @jobs[Int(id)]
+}
 
 // Puts an order to the panel, between slots. Returns why it's refused, or none if it's started.
 pub fn Bus.order(edit self, drink: Drink, rounds: Rounds?) -> Refusal? {
+  // Only the panel's job learns of the order.
+  claim (@job(:panel), result) == (old self).job(:panel).after_order(@board(:panel), drink, rounds)
+  claim every id: BoardId { id == :panel or @job(id) == (old self).job(id) }
+  claim @owner == old @owner and every id: BoardId { @board(id) == (old self).board(id) }
+
   panel = @board(:panel)
   @jobs[Int(panel.id)].take_order(panel, drink, rounds)
 }
@@ -81,6 +94,12 @@ pub fn Bus.run_slot(edit self, faults: Faults) -> Outcome {
       } else {
         (old self).board(id).after_slot(old @owner, faults.heard_by(id, result.wire))
       }
+  }
+
+  // Each board's job goes by that board's new list, and by what that board heard.
+  claim every id: BoardId {
+    (@job(id), result.event(id))
+      == (old self).job(id).after_slot(@board(id), old @owner, faults.heard_by(id, result.wire))
   }
 
   var wire: Frame? = none
@@ -110,6 +129,13 @@ pub fn Bus.run_slot(edit self, faults: Faults) -> Outcome {
       prove @boards[Int(id)] == before.after_slot(@owner, heard)
       board.a_slot_keeps_it_in_step(before, @owner, heard)
     }
+  }
+
+  prove every id: BoardId { @jobs[Int(id)].suits(@boards[Int(id)]) } by {
+    before = (old self).job(id)
+    heard = faults.heard_by(id, wire)
+    prove @jobs[Int(id)] == before.after_slot(@boards[Int(id)], @owner, heard).0
+    job.a_slot_keeps_it_suited(before, (old self).board(id), @boards[Int(id)], @owner, heard)
   }
 
   @owner = @owner.next()

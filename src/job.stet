@@ -124,3 +124,39 @@ fn Job.decide(edit self, board: Board, drink: Drink) -> Event? {
   self = :working(drink)
   :begins(drink)
 }
+
+// Returns whether the board may have this job. Only the panel leads, and whoever is making a drink
+// is on the bus and lists every board that the drink needs.
+pub spec fn Job.suits(self, board: Board) -> Bool {
+  drink = @drink() else return true
+  (self is :working(_)) == (board.id != :panel)
+    and drink.needs.has(board.id)
+    and board.mode == :member
+    and every id: BoardId { not drink.needs.has(id) or board.live.has(id) }
+}
+
+// Returns the job as it is after `owner`'s slot, and what its board did.
+pub spec fn Job.after_slot(self, board: Board, owner: BoardId, heard: Frame?) -> (Job, Event?) {
+  var job = self
+  event = job.end_slot(board, owner, heard)
+  (job, event)
+}
+
+// Returns the panel's job as it is after an order, and the answer.
+pub spec fn Job.after_order(self, panel: Board, drink: Drink, rounds: Rounds?) -> (Job, Refusal?) {
+  var job = self
+  refusal = job.take_order(panel, drink, rounds)
+  (job, refusal)
+}
+
+pub proof fn a_slot_keeps_it_suited(
+  job: Job,
+  before: Board,
+  now: Board,
+  owner: BoardId,
+  heard: Frame?,
+) {
+  require job.suits(before), now.id == before.id
+
+  claim job.after_slot(now, owner, heard).0.suits(now)
+}

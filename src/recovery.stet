@@ -312,6 +312,7 @@ proof fn vote_is_fair(bus: Bus) {
     senders(bus).plus(bus.owner)
   }
 
+  prove is_sending(calm(bus), bus.owner) == (frame_of(bus) is not none)
   prove every peer: BoardId { senders(calm(bus)).has(peer) == expected.has(peer) } by {
     if peer != bus.owner { hears_the_slot(bus, peer, peer) }
   }
