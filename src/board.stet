@@ -241,3 +241,10 @@ pub proof fn a_slot_keeps_it_in_step(board: Board, owner: BoardId, heard: Frame?
   roster.same_boards_are_equal(now.agreed, now.live.intersection(passed))
   roster.same_boards_are_equal(now.disagreed.difference(passed), nobody)
 }
+
+// The drink that a frame names makes no difference to a board's list or counts.
+pub proof fn hearing_ignores_drinks(board: Board, owner: BoardId, heard: Frame?, other: Frame?) {
+  require heard?.live == other?.live
+
+  claim board.after_slot(owner, heard) == board.after_slot(owner, other)
+}

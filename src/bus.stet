@@ -158,6 +158,13 @@ pub spec fn Bus.after(self, faults: Faults) -> Bus {
   bus
 }
 
+// Returns the bus as it is after an order.
+pub spec fn Bus.after_order(self, drink: Drink, rounds: Rounds?) -> Bus {
+  var bus = self
+  _ = bus.order(drink, rounds)
+  bus
+}
+
 // Returns what happens in the next slot.
 pub spec fn Bus.next_outcome(self, faults: Faults) -> Outcome {
   var bus = self
