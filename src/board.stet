@@ -248,3 +248,11 @@ pub proof fn hearing_ignores_drinks(board: Board, owner: BoardId, heard: Frame?,
 
   claim board.after_slot(owner, heard) == board.after_slot(owner, other)
 }
+
+// Only a board that agreed with the owner's frame lists the owner.
+pub proof fn listing_is_agreeing(board: Board, owner: BoardId, heard: Frame?) {
+  require board.id != owner
+
+  spec now = board.after_slot(owner, heard)
+  claim if now.live.has(owner) { heard is some(frame) and now.live == frame.live }
+}

@@ -77,14 +77,6 @@ proof fn hears_the_slot(bus: Bus, id: BoardId, peer: BoardId) {
   claim if before.mode != :restarting { now.has_counted(bus.owner) == (frame_of(bus) is not none) }
 }
 
-// Only a board that agreed with the owner's frame lists the owner.
-proof fn listing_is_agreeing(board: Board, owner: BoardId, heard: Frame?) {
-  require board.id != owner
-
-  spec now = board.after_slot(owner, heard)
-  claim if now.live.has(owner) { heard is some(frame) and now.live == frame.live }
-}
-
 // A listener that switches agrees with the frame that it switches to.
 proof fn switching_is_agreeing(board: Board, owner: BoardId, heard: Frame?) {
   require board.hears_a_larger_group(owner, heard)
@@ -201,7 +193,7 @@ proof fn keeps_sharing(bus: Bus, slots: Int, id: BoardId, peer: BoardId) {
 
   if id != peer and calm(bus).board(id).live.has(peer) {
     if peer == bus.owner {
-      listing_is_agreeing(bus.board(id), peer, frame_of(bus))
+      board.listing_is_agreeing(bus.board(id), peer, frame_of(bus))
     } else {
       prove is_recent(bus, peer, slots)
       prove shares_list(bus, id, peer) and shares_list(bus, bus.owner, peer)
