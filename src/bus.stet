@@ -165,6 +165,12 @@ pub spec fn Bus.after_order(self, drink: Drink, rounds: Rounds?) -> Bus {
   bus
 }
 
+// Returns why the panel would refuse an order, or none if it would start it.
+pub spec fn Bus.answer(self, drink: Drink, rounds: Rounds?) -> Refusal? {
+  var bus = self
+  bus.order(drink, rounds)
+}
+
 // Returns what happens in the next slot.
 pub spec fn Bus.next_outcome(self, faults: Faults) -> Outcome {
   var bus = self

@@ -31,7 +31,7 @@ spec fn heard(bus: Bus, faults: Faults, id: BoardId) -> Frame? {
 }
 
 // What a slot does to a board's list.
-proof fn list_after_slot(bus: Bus, faults: Faults, id: BoardId) {
+pub proof fn list_after_slot(bus: Bus, faults: Faults, id: BoardId) {
   spec before = bus.board(id)
   spec now = bus.after(faults).board(id)
   spec wire = bus.next_frame(faults)
@@ -105,7 +105,9 @@ proof fn a_frame_without_its_boards_stops_everyone(bus: Bus, faults: Faults, dri
   require if bus.next_frame(faults) is some(frame) { drink.needs.difference(frame.live) != nobody }
 
   claim nobody_makes(bus.after(faults), drink)
+  claim not drinks.is_available(bus.after(faults).board(:panel), drink)
 
+  list_after_slot(bus, faults, :panel)
   prove every id: BoardId { not is_making(bus.after(faults), id, drink) } by {
     list_after_slot(bus, faults, id)
     prove if is_making(bus.after(faults), id, drink) {
@@ -118,6 +120,7 @@ pub proof fn a_dropouts_slot_stops_everyone(bus: Bus, faults: Faults, drink: Dri
   require has_dropped_out(bus, bus.owner, drink)
 
   claim nobody_makes(bus.after(faults), drink)
+  claim not drinks.is_available(bus.after(faults).board(:panel), drink)
 
   list_after_slot(bus, faults, bus.owner)
   prove not Roster.between(bus.owner, bus.owner).has(bus.owner)
