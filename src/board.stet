@@ -231,9 +231,7 @@ pub proof fn a_slot_keeps_it_in_step(board: Board, owner: BoardId, heard: Frame?
       prove passed.has(peer) == Roster.between(board.id, owner).has(peer)
       prove board.agreed.has(peer) == (board.live.has(peer) and passed.has(peer))
       prove passed.has(peer) or not board.disagreed.has(peer)
-      prove now.agreed.has(peer) == now.agreed.minus(owner).has(peer)
       prove now.disagreed.has(peer) == now.disagreed.minus(owner).has(peer)
-      prove now.live.has(peer) == now.live.minus(owner).has(peer)
       prove not passed.has(peer) or not Roster.between(owner, board.id).has(peer)
     }
   }

@@ -157,7 +157,6 @@ pub proof fn a_stopped_drink_stays_stopped(bus: Bus, faults: Faults, drink: Drin
   only_the_panel_names_a_drink(bus, faults)
   prove not is_making(bus, :panel, drink)
   prove every id: BoardId { not is_making(bus.after(faults), id, drink) } by {
-    prove not is_making(bus, id, drink)
     job_after_slot(bus, faults, id)
   }
 }
@@ -222,6 +221,8 @@ pub proof fn failing_to_begin_is_dropping_out(bus: Bus, faults: Faults, id: Boar
   list_after_slot(bus, faults, :panel)
   job_after_slot(bus, faults, id)
   prove bus.owner == :panel and can_make(bus.board(:panel), drink)
+
+  // The panel lists the board, so it can't be a listener that would rejoin with a full list.
   prove bus.board(id).mode != :listening
   if now.board(id).mode == :member and now.board(id).live.has(:panel) {
     // It agreed with the frame, so only another drink could have kept it from beginning.

@@ -45,8 +45,6 @@ pub proof fn drinks_change_no_list(start: Bus, run: [Step], faults: Faults) {
       a_slot_ignores_drinks(after_run(start, earlier), after_its_slots(start, earlier), last_faults)
     }
   }
-
-  a_slot_ignores_drinks(with_orders, without, faults)
 }
 
 proof fn a_slot_ignores_drinks(left: Bus, right: Bus, faults: Faults) {
@@ -55,7 +53,6 @@ proof fn a_slot_ignores_drinks(left: Bus, right: Bus, faults: Faults) {
   claim left.next_frame(faults)?.live == right.next_frame(faults)?.live
   claim has_same_boards(left.after(faults), right.after(faults))
 
-  prove left.board(left.owner) == right.board(left.owner)
   prove left.next_frame(faults)?.live == right.next_frame(faults)?.live
   prove every id: BoardId {
     left.after(faults).board(id) == right.after(faults).board(id)

@@ -85,7 +85,6 @@ pub proof fn a_failed_drink_stops_everywhere(
   claim if watch.bus.answer(drink, rounds) is none { not is_making(watch.bus, id, drink) }
 
   every_run_is_safe(id, drink, run)
-  a_free_drink_is_unmade(watch.bus, id, drink)
   if has_dropped_out(watch.bus, id, drink) { dropout.a_dropout_makes_nothing(watch.bus, id, drink) }
 }
 
@@ -95,8 +94,6 @@ proof fn a_free_drink_is_unmade(bus: Bus, id: BoardId, drink: Drink) {
   claim if bus.job(:panel) == :idle and drinks.is_available(bus.board(:panel), drink) {
     not is_making(bus, id, drink)
   }
-
-  if has_dropped_out(bus, :panel, drink) { dropout.a_dropout_makes_nothing(bus, :panel, drink) }
 }
 
 // A board that failed has stopped everyone, or will by its own slot.
@@ -145,7 +142,6 @@ proof fn a_slot_keeps_it_spreading(watch: Watch, faults: Faults) {
     if bus.next_outcome(faults).event(id) is some(:stops(stopped, _)) and stopped == drink {
       dropout.stopping_is_dropping_out(bus, faults, id, drink)
     } else if watch.fails_in(faults) {
-      dropout.only_the_panel_names_a_drink(bus, faults)
       dropout.failing_to_begin_is_dropping_out(bus, faults, id, drink)
     }
   } else if nobody_makes(bus, drink) {
@@ -257,6 +253,8 @@ proof fn serving_needs_everyone(watch: Watch, faults: Faults) {
   dropout.job_after_slot(bus, faults, id)
   dropout.only_the_panel_names_a_drink(bus, faults)
   prove bus.job(:panel) == :waiting(drink) and bus.owner == :grinder
+
+  // Stopping comes before serving, so even the last slot can still show a dropout.
   prove drinks.is_available(bus.after(faults).board(:panel), drink)
   if has_dropped_out(bus, id, drink) {
     dropout.a_dropout_makes_nothing(bus, id, drink)
