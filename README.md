@@ -4,7 +4,7 @@ An espresso machine's boiler, pump, grinder and panel boards share one wire and 
 slots. Each frame carries the sender's list of live boards. A board counts the frames that agree and
 disagree with its own list, and unless the agreeing ones win, it goes quiet and listens for a round
 before it rejoins. This command simulates missed frames and resets, and prints every board's list
-and drinks, slot by slot.
+and drinks, slot by slot. It also shows how a drink that takes time stops when it loses a board.
 
 ## Running it
 
@@ -40,7 +40,8 @@ slot  owner    frame  boiler          pump            grinder         panel
 | `--cold` | Starts with the machine just switched on, and not already running. |
 | `--miss pump,panel@4` | These boards hear nothing in these slots. `all@4-7` names every board, and a range. |
 | `--reset grinder@4-11` | These boards lose their memory, and are down through these slots. |
-| `--order espresso@5` | Asks the panel for a drink at the end of the slot. |
+| `--order espresso@5` | Asks the panel for a drink at the end of the slot. The drink takes no time. |
+| `--order tea@5+3` | Asks for a timed drink, which takes this many rounds: a whole number from 1. |
 | `--miss-rate 0.1` | Each board misses each frame with this chance. |
 | `--reset-rate 0.02` | Each board is reset in each slot with this chance. |
 | `--seed 7` | Chooses the random faults. The same seed gives the same run. The default is 1. |
@@ -52,11 +53,56 @@ the command quietly, with 141.
 Every drink needs the panel. Water also needs the pump, milk the boiler, and tea both. Espresso
 needs all four boards.
 
-The rules that one board follows are in src/board.stet and src/drinks.stet, and the simulated wire
-is in src/bus.stet. NOTES.md has the open questions.
+The rules that one board follows are in src/board.stet, src/drinks.stet and src/job.stet, and the
+simulated wire is in src/bus.stet. NOTES.md has the finer rules.
+
+## Timed orders
+Here the pump dies in the first round of a tea, and the boiler stops three slots later.
+
+    tmp/main --slots 10 --order tea@2+3 --order milk@4 --reset pump@6
+
+```
+slot  owner    frame  boiler          pump            grinder         panel
+   0  boiler   BPGN   BPGN 1:0 etmw   BPGN 4:0 etmw   BPGN 3:0 etmw   BPGN 2:0 etmw
+   1  pump     BPGN   BPGN 2:0 etmw   BPGN 1:0 etmw   BPGN 4:0 etmw   BPGN 3:0 etmw
+   2  grinder  BPGN   BPGN 3:0 etmw   BPGN 2:0 etmw   BPGN 1:0 etmw   BPGN 4:0 etmw
+      * panel starts tea
+   3  panel    BPGN+t BPGN 4:0 eTmw   BPGN 3:0 eTmw   BPGN 2:0 etmw   BPGN 1:0 eTmw
+      * boiler begins tea
+      * pump begins tea
+   4  boiler   BPGN   BPGN 1:0 eTmw   BPGN 4:0 eTmw   BPGN 3:0 etmw   BPGN 2:0 eTmw
+      * panel refuses milk: busy with tea
+   5  pump     BPGN   BPGN 2:0 eTmw   BPGN 1:0 eTmw   BPGN 4:0 etmw   BPGN 3:0 eTmw
+   6  grinder  BPGN   BPGN 3:0 eTmw   restarting      BPGN 1:0 etmw   BPGN 4:0 eTmw
+      * pump is reset
+      * pump stops tea: it's off the bus
+   7  panel    BPGN+t BPGN 4:0 eTmw   restarting      BPGN 2:0 etmw   BPGN 1:0 eTmw
+   8  boiler   BPGN   BPGN 1:0 eTmw   restarting      BPGN 3:0 etmw   BPGN 2:0 eTmw
+   9  pump     none   B-GN 1:0 --m-   ---- 1:0 quiet  B-GN 3:0 --m-   B-GN 2:0 --m-
+      * boiler stops tea: missing pump
+      * panel stops tea: missing pump
+
+Timed orders: 0 served, 1 stopped, 0 refused, 0 unfinished
+```
+
+- **Ordering.** The panel refuses an order if it's off the bus, if a board is missing, or, last, if
+  it's busy. It's busy from when it starts a timed drink until it serves or stops it.
+- **On the wire.** The panel names the drink in its next frames, one for each round, as in `BPGN+t`.
+  That plays no part in whether a frame agrees. The other boards learn of it only by those frames.
+- **Beginning.** Each other board that the drink needs, if it's sending and was making nothing,
+  begins or refuses it on hearing such a frame. It goes by its own list after that frame.
+- **Stopping.** A board, the panel too, stops in the slot in which it's reset or goes quiet, or a
+  board that the drink needs leaves its list. Stopping comes before ending or serving.
+- **Serving.** After the last round, the panel's next frame names no drink, and the boards that hear
+  it end theirs. Three slots later, if it hasn't stopped, the panel serves the drink.
+
+A board's drink is a capital letter while it's making it. Orders come at the end of a slot, so the
+panel's capital first shows in the next row. A slot's notes go: faults, the vote, drinks from boiler
+to panel, then orders as given. A run with a timed order closes by counting each of those once, by
+what the panel did. Unfinished means that it's still making the drink.
 
 ## What's proved
-For any board, whatever it hears (src/board.stet, src/drinks.stet):
+For any board, whatever it hears (src/board.stet, src/drinks.stet, src/job.stet):
 - It sends only in its own slot.
 - It sends just when agreeing frames outnumber disagreeing ones, counting its own, except that it
   lets its first slot after a reset pass.
@@ -65,13 +111,17 @@ For any board, whatever it hears (src/board.stet, src/drinks.stet):
 - While it's listening, it takes the boards whose slots are still to come from the first frame that
   it hears, and keeps each of them until that board's slot. It changes sides just when it has
   followed a lone sender and then hears from a larger group, whose other slots are still to come.
-- It starts a drink just when it's sending and every required board is on its list. A board that's
-  alone on its list starts nothing.
+- It offers a drink just when it's sending and every required board is on its list. A board that's
+  alone on its list offers nothing.
+- The panel starts a drink just when it offers it and is making nothing. Another board begins one
+  just when it offers it, is needed for it, was making nothing, and hears the panel name it.
+- It stops a drink in just the slot in which it no longer offers it.
 
 For each slot of the simulated bus (src/bus.stet):
 - The slots come in order, no two frames meet, and the frame on the wire is the slot owner's.
 - A board that's reset forgets everything and sends nothing. Every other board is run once, and
   hears the wire unless it misses the frame.
+- No board is ever making a drink while it's off the bus, or while its list lacks a required board.
 
 For every run from a cold start, of any length and with any misses and resets (src/history.stet):
 - A board that went quiet or was reset is up and silent for a whole round before it sends again.
@@ -79,6 +129,14 @@ For every run from a cold start, of any length and with any misses and resets (s
 - A board that sends has counted just the frames that reached it since its last slot.
 - No board starts a drink unless it heard each other required board in that board's last slot. A
   board that has been reset since then still counts, until its next slot shows that it's gone.
+
+For every such run, with any orders between its slots (src/safety.stet, src/runs.stet):
+- Once a required board stops a drink, or isn't making it after a frame that names it, that board
+  doesn't take it up again, and from three slots later no board is making it. That lasts until the
+  panel starts a new timed order for that drink, which it does only when no board is making it.
+- The panel serves a drink only if it named it once for each round, no required board stopped it or
+  failed to begin it, and each of the others made it for four slots a round, without a break.
+- Orders change no list, count or vote. So the other proofs here hold with timed drinks too.
 
 Once the faults stop, whatever state they left the bus in (src/recovery.stet):
 - After two rounds, every board that's sending has the same list, which names just those boards.
@@ -96,14 +154,20 @@ nothing at all keeps sending.
   for every board and slot.
 - Boards that stay down, and one that stays deaf, don't keep the working boards off the bus for more
   than four rounds, if those outnumber the deaf. That's tested from every reachable state.
+- A timed drink is served, and on time, if none of its boards is lost. The proofs only say when it
+  mustn't be. That, and when a board notes that it refuses or ends a drink, are tested by examples
+  and by the model below.
 - The default start, on a machine that's already running, is a state that a cold start reaches. So
   the proofs about runs cover it too.
 - The command runs one slot for each row, with the faults that were asked for, puts each order to
   the panel, and prints what happened. A plain model (test/model.awk) works out every list, count,
   note and answer, for scheduled runs with an order in each slot, and for a million noisy slots with
   400 orders. In the noisy run it reads the faults from the table.
+- The model also works out the capitals, the notes on drinks and the closing count, for two noisy
+  runs of 100,000 slots with 15,000 orders, most of them timed. The same runs without their orders
+  have the same lists, counts, votes and random faults.
 - The faults in a run's notes are enough to repeat it. That's tested on generated noisy runs.
 - Wrong options, and the rates and seeds of the random faults, are tested by examples.
 
-Apart from the proofs, src/every_state.tests visits every state that misses and resets can reach,
-and checks the round of listening, the drinks and the recovery there.
+Apart from the proofs, src/every_state.tests visits every state that misses and resets can reach
+without a timed order, and checks the round of listening, the offered drinks and the recovery there.
