@@ -1,7 +1,11 @@
 # Notes
 
 ## Open questions
-None.
+- Should a timed order that comes right after the stop button wait, or be refused? In
+  `--order tea@2+5 --stop 8 --order milk@8+1`, the other boards are still making tea when the milk
+  is ordered. If the frame of slot 11 named milk, they'd never end the tea or begin the milk, which
+  breaks rules 9 and 10. So the panel starts the milk at once, names no drink in slot 11, and names
+  milk from slot 15. Refusing it would be safe too, but the button is there to order another drink.
 
 ## Rules that must always hold
 1. A board sends only in its own slot, so no two boards ever talk at once.
@@ -21,7 +25,8 @@ None.
     break.
 11. No board is ever making a drink while it's off the bus, or while its list lacks a board that the
     drink needs.
-12. Drinks change no list, count, vote or random fault.
+12. Drinks and the stop button change no list, count, vote or random fault.
+13. A drink that the button stopped is never served.
 
 ## Other rules
 - The boards share a slot clock that survives a reset. Clock drift, and frames that arrive with
@@ -49,5 +54,8 @@ None.
   its own.
 - Until it serves a drink, the panel stops it on losing a board that it needs, even one that has
   already ended it.
+- A new drink waits a round only while other boards may still be making one that the button stopped.
+  That's when the panel's last frame named the stopped drink, and it has lost none of that drink's
+  boards since. If it has lost one, its next slot stops that drink everywhere, as after any fault.
 - A count of rounds has to fit in a signed 64-bit number, as a slot does. It may outlast the run.
 - The table notes each fault that changes anything, so scheduling the noted faults repeats the run.
