@@ -36,11 +36,11 @@ pub type Bus {
 // Returns a machine that has just been switched on.
 pub fn Bus.cold() -> Bus {
   claim every id: BoardId {
-    result.board(id) == Board.new(id) and result.job(id) == :idle
+    result.board(id) == Board.new(id) and result.job(id) == Job {}
   }
 
   boards = [Board.new(:boiler), Board.new(:pump), Board.new(:grinder), Board.new(:panel)]
-  Bus { boards, jobs: [Job.idle; 4], owner: :boiler }
+  Bus { boards, jobs: [Job {}; 4], owner: :boiler }
 }
 
 // Returns a machine that has been running without faults, at the start of a round.

@@ -161,10 +161,10 @@ pub proof fn a_stopped_drink_stays_stopped(bus: Bus, faults: Faults, drink: Drin
   }
 }
 
-// The board works only on a drink that the panel is leading, or has dropped out of.
+// The board works only on a drink that the panel has on the wire, or has dropped out of.
 pub spec fn follows_the_panel(bus: Bus, id: BoardId) -> Bool {
-  :working(drink) = bus.job(id) else return true
-  (bus.job(:panel) is :leading(led, _) and led == drink) or has_dropped_out(bus, :panel, drink)
+  :working(drink) = bus.job(id).stage else return true
+  bus.job(:panel).on_wire == drink or has_dropped_out(bus, :panel, drink)
 }
 
 pub proof fn it_keeps_following_the_panel(bus: Bus, faults: Faults, id: BoardId) {
@@ -173,7 +173,7 @@ pub proof fn it_keeps_following_the_panel(bus: Bus, faults: Faults, id: BoardId)
   claim follows_the_panel(bus.after(faults), id)
 
   now = bus.after(faults)
-  if now.job(id) is :working(drink) {
+  if now.job(id).stage is :working(drink) {
     job_after_slot(bus, faults, id)
     job_after_slot(bus, faults, :panel)
     only_the_panel_names_a_drink(bus, faults)
@@ -228,7 +228,7 @@ pub proof fn failing_to_begin_is_dropping_out(bus: Bus, faults: Faults, id: Boar
     // It agreed with the frame, so only another drink could have kept it from beginning.
     prove now.board(id).live == bus.board(:panel).live
     prove drinks.is_available(now.board(id), drink)
-    if bus.job(id) is :working(other) {
+    if bus.job(id).stage is :working(other) {
       prove can_make(bus.board(id), other)
       prove can_make(bus.board(:panel), other)
     }

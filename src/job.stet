@@ -10,12 +10,20 @@ import ./roster { BoardId }
 pub type Rounds = Int where it >= 1
 type FrameCount = Int where it >= 0
 
-// A board's part in a timed drink.
-pub type Job =
+pub type Stage =
   | idle
+  | starting(Drink, Rounds)     // The panel has taken the order, and hasn't named the drink yet.
   | leading(Drink, FrameCount)  // The panel will name the drink in this many more frames.
   | waiting(Drink)              // The panel has named no drink, and waits to hear from everyone.
   | working(Drink)              // Another board has begun the drink.
+
+// A board's part in a timed drink.
+pub data Job {
+  stage: Stage = :idle,
+  // The drink that the panel's last frame named, for as long as it lists that drink's boards. They
+  // may be making it until they hear a frame that names none.
+  on_wire: Drink? = none,
+}
 
 // What a board does about a drink in a slot.
 pub type Event =
@@ -27,36 +35,41 @@ pub type Event =
 
 // Returns the drink that the board is making.
 pub fn Job.drink(self) -> Drink? {
-  match self {
+  match @stage {
     :idle => none
-    :leading(drink, _) | :waiting(drink) | :working(drink) => drink
+    :starting(drink, _) | :leading(drink, _) | :waiting(drink) | :working(drink) => drink
   }
 }
 
 // Returns the drink that the board's next frame names.
 pub fn Job.named_drink(self) -> Drink? {
-  if self is :leading(drink, frames) and frames > 0 { drink } else { none }
+  match @stage {
+    // A board that's still making an earlier drink would go on with it, and not begin this one.
+    :starting(drink, _) if @on_wire is none => drink
+    :leading(drink, frames) if frames > 0 => drink
+    else => none
+  }
 }
 
 // Returns why the panel refuses the order, or none if it starts the drink. An order without rounds
 // takes no time.
 pub fn Job.take_order(edit self, panel: Board, drink: Drink, rounds: Rounds?) -> Refusal? {
   // The panel starts a drink just when its list allows that and it's making nothing.
-  claim (result is none) == (drinks.is_available(panel, drink) and old self == :idle)
+  claim (result is none) == (drinks.is_available(panel, drink) and old @stage == :idle)
 
   // Being busy is the last reason that it gives.
   claim if not drinks.is_available(panel, drink) { result == drinks.refusal(panel, drink) }
 
   // Only a timed order that's started changes what it's making.
   claim if result is none and rounds is some(count) {
-    self == :leading(drink, count)
+    self == Job { ..old self, stage: :starting(drink, count) }
   } else {
     self == old self
   }
 
   if drinks.refusal(panel, drink) is some(reason) { return reason }
   if @drink() is some(current) { return :busy(current) }
-  if rounds is some(count) { self = :leading(drink, count) }
+  if rounds is some(count) { @stage = :starting(drink, count) }
   none
 }
 
@@ -77,7 +90,7 @@ pub fn Job.end_slot(edit self, board: Board, owner: BoardId, heard: Frame?) -> E
   // and has the boards for that.
   claim every drink: Drink {
     (result == :begins(drink))
-      == (old self == :idle
+      == (old @stage == :idle
         and board.id != :panel
         and owner == :panel
         and heard?.drink == drink
@@ -92,24 +105,30 @@ pub fn Job.end_slot(edit self, board: Board, owner: BoardId, heard: Frame?) -> E
     none => (old self).drink()
   }
 
+  if owner == :panel { @on_wire = @named_drink() }
+  if @on_wire is some(drink) and not drinks.is_available(board, drink) { @on_wire = none }
+
   if @drink() is some(drink) and drinks.refusal(board, drink) is some(reason) {
-    self = :idle
+    @stage = :idle
     return :stops(drink, reason)
   }
 
   panels_frame = if owner == :panel and board.id != :panel { heard } else { none }
-  match self {
+  match @stage {
     :idle => if panels_frame?.drink is some(drink) { return @decide(board, drink) }
     :working(drink) => if panels_frame is some(frame) and frame.drink is none {
-      self = :idle
+      @stage = :idle
       return :ends(drink)
     }
     // The panel is still on the bus, so it has sent a frame in its slot, whatever it heard.
+    :starting(drink, rounds) => if owner == :panel and @on_wire == drink {
+      @stage = :leading(drink, rounds - 1)
+    }
     :leading(drink, frames) => if owner == :panel {
-      self = if frames > 0 { :leading(drink, frames - 1) } else { :waiting(drink) }
+      @stage = if frames > 0 { :leading(drink, frames - 1) } else { :waiting(drink) }
     }
     :waiting(drink) => if owner.next() == :panel {
-      self = :idle
+      @stage = :idle
       return :serves(drink)
     }
   }
@@ -121,7 +140,7 @@ pub fn Job.end_slot(edit self, board: Board, owner: BoardId, heard: Frame?) -> E
 fn Job.decide(edit self, board: Board, drink: Drink) -> Event? {
   if board.mode != :member or not drink.needs.has(board.id) { return none }
   if drinks.refusal(board, drink) is some(reason) { return :refuses(drink, reason) }
-  self = :working(drink)
+  @stage = :working(drink)
   :begins(drink)
 }
 
@@ -129,7 +148,7 @@ fn Job.decide(edit self, board: Board, drink: Drink) -> Event? {
 // is on the bus and lists every board that the drink needs.
 pub spec fn Job.suits(self, board: Board) -> Bool {
   drink = @drink() else return true
-  (self is :working(_)) == (board.id != :panel)
+  (@stage is :working(_)) == (board.id != :panel)
     and drink.needs.has(board.id)
     and board.mode == :member
     and every id: BoardId { not drink.needs.has(id) or board.live.has(id) }

@@ -19,7 +19,7 @@ const names_tea = Frame { live: everyone, drink: :tea }
 
 test "the panel names a drink once a round, and serves it three slots after it names none" {
   panel = member(:panel, everyone)
-  var job = Job.idle, named = List<Drink?>(), events = List<(Int, Event)>()
+  var job = Job {}, named = List<Drink?>(), events = List<(Int, Event)>()
   expect job.take_order(panel, :tea, 2) is none
   for slot in 0..16 {
     owner = BoardId.all[slot % 4]
@@ -35,14 +35,14 @@ test "the panel names a drink once a round, and serves it three slots after it n
 }
 
 test "an order without rounds leaves the panel free" {
-  var job = Job.idle
+  var job = Job {}
   expect job.take_order(member(:panel, everyone), :tea, none) is none
-  expect job == :idle
+  expect job == Job {}
 }
 
 test "a busy panel refuses any order, and gives that reason last" {
   panel = member(:panel, everyone.minus(:grinder))
-  busy = each(Job.leading(:tea, 1), Job.waiting(:tea))
+  busy = Job { stage: each(Stage.starting(:tea, 1), Stage.leading(:tea, 1), Stage.waiting(:tea)) }
   rounds: Rounds? = if each(true, false) { 3 } else { none }
   var job = copy busy
   expect job.take_order(panel, :milk, rounds) == :busy(:tea)
@@ -52,49 +52,68 @@ test "a busy panel refuses any order, and gives that reason last" {
 
 test "a board works from the first frame that names its drink, until the panel names none" {
   pump = member(:pump, everyone)
-  var job = Job.idle
+  var job = Job {}
   expect job.end_slot(pump, :panel, names_tea) == :begins(:tea)
   expect job.end_slot(pump, :boiler, plain) is none
   expect job.end_slot(pump, :panel, names_tea) is none
   expect job.drink() == :tea and job.named_drink() is none
   expect job.end_slot(pump, :panel, plain) == :ends(:tea)
-  expect job == :idle
+  expect job == Job {}
 }
 
 test "a board refuses a drink by its own list" {
-  var job = Job.idle
+  var job = Job {}
   expect job.end_slot(member(:pump, everyone.minus(:panel)), :panel, names_tea)
     == :refuses(:tea, :missing(Roster.only(:panel)))
-  expect job == :idle
+  expect job == Job {}
 }
 
 test "a board that's off the bus, or isn't needed, decides nothing" {
-  var job = Job.idle
+  var job = Job {}
   expect job.end_slot(each(Board.new(:pump), member(:grinder, everyone)), :panel, names_tea) is none
-  expect job == :idle
+  expect job == Job {}
 }
 
 test "stopping comes before ending" {
-  var job = Job.working(:tea)
+  var job = Job { stage: :working(:tea) }
   expect job.end_slot(member(:boiler, everyone.minus(:panel)), :panel, plain)
     == :stops(:tea, :missing(Roster.only(:panel)))
-  expect job == :idle
+  expect job == Job {}
 }
 
 test "stopping comes before serving" {
-  var job = Job.waiting(:espresso)
+  var job = Job { stage: :waiting(:espresso) }
   expect job.end_slot(member(:panel, everyone.minus(:grinder)), :grinder, none)
     == :stops(:espresso, :missing(Roster.only(:grinder)))
 }
 
 test "a reset stops a drink, and the panel doesn't name it again" {
-  var job = Job.leading(:milk, 5)
+  var job = Job { stage: :leading(:milk, 5) }
   expect job.end_slot(Board.new(:panel), :pump, plain) == :stops(:milk, :quiet)
   expect job.named_drink() is none
 }
 
 test "losing a board that the drink doesn't need stops nothing" {
-  var job = Job.working(:tea)
+  var job = Job { stage: :working(:tea) }
   expect job.end_slot(member(:pump, everyone.minus(:grinder)), :grinder, none) is none
   expect job.drink() == :tea
+}
+
+test "a drink is on the wire from the frame that names it to the one that names none" {
+  panel = member(:panel, everyone)
+  var job = Job { stage: :starting(:tea, 1) }, on_wire = List<Drink?>()
+  for slot in 0..8 {
+    expect job.end_slot(panel, BoardId.all[slot % 4], plain) is none
+    on_wire.push(job.on_wire)
+  }
+
+  expect on_wire == [none, none, none, :tea, :tea, :tea, :tea, none]
+}
+
+test "a drink that loses a board is off the wire, so the next one is named at once" {
+  panel = member(:panel, everyone.minus(:pump))
+  var job = Job { stage: :leading(:tea, 1), on_wire: :tea }
+  expect job.end_slot(panel, :pump, none) == :stops(:tea, :missing(Roster.only(:pump)))
+  expect job.take_order(panel, :milk, 1) is none
+  expect job.named_drink() == :milk
 }

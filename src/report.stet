@@ -79,7 +79,7 @@ pub fn order_note(drink: Drink, refusal: Refusal?) -> Text {
 
 // Returns the lines that close a run with a timed order, given the panel's job at its end.
 pub fn summary(tally: Tally, job: Job) -> Text {
-  unfinished = if job == :idle { 0 } else { 1 }
+  unfinished = if job.stage == :idle { 0 } else { 1 }
   "\nTimed orders: {tally.served} served, {tally.stopped} stopped, {tally.refused} refused, "
     + "{unfinished} unfinished\n"
 }

@@ -91,7 +91,7 @@ pub proof fn a_failed_drink_stops_everywhere(
 proof fn a_free_drink_is_unmade(bus: Bus, id: BoardId, drink: Drink) {
   require dropout.follows_the_panel(bus, id)
 
-  claim if bus.job(:panel) == :idle and drinks.is_available(bus.board(:panel), drink) {
+  claim if bus.job(:panel).stage == :idle and drinks.is_available(bus.board(:panel), drink) {
     not is_making(bus, id, drink)
   }
 }
@@ -175,7 +175,7 @@ pub proof fn a_served_drink_is_whole(id: BoardId, drink: Drink, run: [Step], fau
 spec fn Watch.is_on_schedule(self) -> Bool {
   has_failed = @slots_since_failing is not none
   is_at_work = is_making(@bus, @id, @drink)
-  match @bus.job(:panel) {
+  match @bus.job(:panel).stage {
     :leading(drink, frames_left) if drink == @drink => @frames + frames_left == @rounds
       and if @frames == 0 {
         frames_left > 0 and not has_failed and (@id == :panel or not is_at_work)
@@ -252,7 +252,7 @@ proof fn serving_needs_everyone(watch: Watch, faults: Faults) {
   dropout.job_after_slot(bus, faults, :panel)
   dropout.job_after_slot(bus, faults, id)
   dropout.only_the_panel_names_a_drink(bus, faults)
-  prove bus.job(:panel) == :waiting(drink) and bus.owner == :grinder
+  prove bus.job(:panel).stage == :waiting(drink) and bus.owner == :grinder
 
   // Stopping comes before serving, so even the last slot can still show a dropout.
   prove drinks.is_available(bus.after(faults).board(:panel), drink)
