@@ -73,6 +73,16 @@ pub fn Bus.order(edit self, drink: Drink, rounds: Rounds?) -> Refusal? {
   @jobs[Int(panel.id)].take_order(panel, drink, rounds)
 }
 
+// Presses the panel's stop button, at the start of the next slot.
+pub fn Bus.press_stop(edit self) {
+  // Only the panel's job learns of the press.
+  claim @job(:panel) == (old self).job(:panel).after_press()
+  claim every id: BoardId { id == :panel or @job(id) == (old self).job(id) }
+  claim @owner == old @owner and every id: BoardId { @board(id) == (old self).board(id) }
+
+  @jobs[Int(BoardId.panel)].press_stop()
+}
+
 // Runs the next slot. Every board gets the chance to send, so it's the boards that keep to their
 // slots, and not the wire that makes them.
 pub fn Bus.run_slot(edit self, faults: Faults) -> Outcome {

@@ -108,3 +108,20 @@ test "a board learns nothing from a frame that it misses" {
 test "a panel that's deaf in its own slot still counts the round" {
   expect drink_events(:milk, 1, in_slot(3, missed_by([:panel]))) == drink_events(:milk, 1, [])
 }
+
+test "after the button, a frame ends the stopped drink before one names the next" {
+  var bus = Bus.warm()
+  expect bus.order(:tea, 5) is none
+  for _ in 0..4 { _ = bus.run_slot(Faults {}) }
+  bus.press_stop()
+  expect bus.run_slot(Faults {}).event(:panel) == :stops(:tea, :stop_button)
+
+  next = each(Drink.tea, Drink.milk)
+  expect bus.order(next, 1) is none
+  var boiler_events = List<(Int, Event)>()
+  for slot in 5..20 {
+    if bus.run_slot(Faults {}).event(:boiler) is some(event) { boiler_events.push((slot, event)) }
+  }
+
+  expect boiler_events == [(7, :ends(:tea)), (11, :begins(next)), (15, :ends(next))]
+}

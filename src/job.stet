@@ -15,6 +15,7 @@ pub type Stage =
   | starting(Drink, Rounds)     // The panel has taken the order, and hasn't named the drink yet.
   | leading(Drink, FrameCount)  // The panel will name the drink in this many more frames.
   | waiting(Drink)              // The panel has named no drink, and waits to hear from everyone.
+  | stopping(Drink)             // The button was pressed, and the panel stops in the next slot.
   | working(Drink)              // Another board has begun the drink.
 
 // A board's part in a timed drink.
@@ -37,7 +38,8 @@ pub type Event =
 pub fn Job.drink(self) -> Drink? {
   match @stage {
     :idle => none
-    :starting(drink, _) | :leading(drink, _) | :waiting(drink) | :working(drink) => drink
+    :starting(drink, _) | :leading(drink, _) | :waiting(drink) | :stopping(drink) => drink
+    :working(drink) => drink
   }
 }
 
@@ -73,6 +75,21 @@ pub fn Job.take_order(edit self, panel: Board, drink: Drink, rounds: Rounds?) ->
   none
 }
 
+// Takes a press of the panel's stop button, just before a slot. That slot's `end_slot` reports the
+// stop, since a fault in it would be the reason instead.
+pub fn Job.press_stop(edit self) {
+  // The next frame names no drink.
+  claim @named_drink() is none
+
+  // It marks the drink that the panel is making, and with no drink it does nothing.
+  claim self == match (old self).drink() {
+    some(drink) => Job { ..old self, stage: :stopping(drink) }
+    none => old self
+  }
+
+  if @drink() is some(drink) { @stage = :stopping(drink) }
+}
+
 // Takes in `owner`'s slot, given the board as it is after that slot, and what the board heard.
 pub fn Job.end_slot(edit self, board: Board, owner: BoardId, heard: Frame?) -> Event? {
   // A board that's off the bus, or lacks a board that the drink needs, isn't making it.
@@ -80,10 +97,17 @@ pub fn Job.end_slot(edit self, board: Board, owner: BoardId, heard: Frame?) -> E
     board.mode == :member and drink.needs.ids().all(id => board.live.has(id))
   }
 
-  // It stops a drink in the very slot in which that happens, and for no other reason.
+  // It stops a drink in the very slot in which that happens or the button is pressed, and for no
+  // other reason.
   claim every drink: Drink {
     (result is some(:stops(stopped, _)) and stopped == drink)
-      == ((old self).drink() == drink and not drinks.is_available(board, drink))
+      == ((old self).drink() == drink
+        and (not drinks.is_available(board, drink) or old @stage == :stopping(drink)))
+  }
+
+  // The button is the last reason that it gives.
+  claim if result is some(:stops(drink, reason)) {
+    reason == (drinks.refusal(board, drink) else :stop_button)
   }
 
   // It takes up a drink just when it was making nothing, hears the panel name one that needs it,
@@ -131,6 +155,10 @@ pub fn Job.end_slot(edit self, board: Board, owner: BoardId, heard: Frame?) -> E
       @stage = :idle
       return :serves(drink)
     }
+    :stopping(drink) => {
+      @stage = :idle
+      return :stops(drink, :stop_button)
+    }
   }
 
   none
@@ -166,6 +194,13 @@ pub spec fn Job.after_order(self, panel: Board, drink: Drink, rounds: Rounds?) -
   var job = self
   refusal = job.take_order(panel, drink, rounds)
   (job, refusal)
+}
+
+// Returns the panel's job as it is after a press of the stop button.
+pub spec fn Job.after_press(self) -> Job {
+  var job = self
+  job.press_stop()
+  job
 }
 
 pub proof fn a_slot_keeps_it_suited(

@@ -117,3 +117,28 @@ test "a drink that loses a board is off the wire, so the next one is named at on
   expect job.take_order(panel, :milk, 1) is none
   expect job.named_drink() == :milk
 }
+
+test "the button stops a drink at any stage and in any slot, even the one that would serve it" {
+  var job = Job {
+    stage: each(Stage.starting(:tea, 2), Stage.leading(:tea, 1), Stage.waiting(:tea)),
+  }
+
+  for _ in 0..each(1, 2) { job.press_stop() }
+  expect job.named_drink() is none
+  expect job.end_slot(member(:panel, everyone), each(BoardId.all), plain)
+    == :stops(:tea, :stop_button)
+  expect job.drink() is none
+}
+
+test "a fault in the slot of a press is the reason for the stop" {
+  var job = Job { stage: :leading(:tea, 1), on_wire: :tea }
+  job.press_stop()
+  expect job.end_slot(Board.new(:panel), :pump, plain) == :stops(:tea, :quiet)
+  expect job == Job {}
+}
+
+test "a press with no drink isn't remembered" {
+  var job = Job {}
+  job.press_stop()
+  expect job == Job {}
+}

@@ -99,6 +99,7 @@ fn explain(reason: Refusal) -> Text {
     :quiet => "it's off the bus"
     :missing(boards) => "missing {boards.ids().map(id => id.name).join(", ")}"
     :busy(drink) => "busy with {drink.name}"
+    :stop_button => "stop button"
   }
 }
 
