@@ -4,7 +4,7 @@ import io
 import ./bus { Bus, Faults }
 import ./noise { Chance, Noise }
 import ./report { Layout }
-import ./script { Order, Spell }
+import ./script { Order, Press, Spell }
 import ./tally { Tally }
 
 type SlotCount = Int where it >= 1, "must be at least 1"
@@ -18,19 +18,24 @@ data Options {
   // ask the panel for a drink at the end of a slot, as in espresso@5, or as in tea@5+3 for one that
   // takes 3 rounds and stops if it loses a board
   orders: List<Order>,
+  // press the panel's stop button at the start of this slot, which stops the timed drink that it's
+  // making, if any
+  presses: List<Press>,
   miss_rate: Chance = 0.0,   // the chance that each board misses each frame
   reset_rate: Chance = 0.0,  // the chance that each board is reset in each slot
   seed: Int = 1,             // chooses the random faults
 }
   where misses.all(spell => spell.first < slots), "a --miss is after the last slot: raise --slots",
     resets.all(spell => spell.first < slots), "a --reset is after the last slot: raise --slots",
-    orders.all(order => order.slot < slots), "an --order is after the last slot: raise --slots"
+    orders.all(order => order.slot < slots), "an --order is after the last slot: raise --slots",
+    presses.all(press => press.slot < slots), "a --stop is after the last slot: raise --slots"
 
 Options is cli.Cli {
   slots as "-n --slots N"
   misses as "--miss BOARDS@SLOTS"
   resets as "--reset BOARDS@SLOTS"
   orders as "--order DRINK@SLOT[+ROUNDS]"
+  presses as "--stop SLOT"
   miss_rate as "--miss-rate P"
   reset_rate as "--reset-rate P"
 }
@@ -39,6 +44,7 @@ fn simulate_bus(options: Options, print: fn([u8]) fails io.Error) {
   var bus = if options.cold { Bus.cold() } else { Bus.warm() }
   var noise = Noise.new(options.miss_rate, options.reset_rate, options.seed)
   var tally = Tally.new()
+  pressed_slots = Set.of(options.presses.map(press => press.slot))
   layout = Layout.new(options.slots - 1)
   print(layout.heading())
   for slot in 0..options.slots {
@@ -48,6 +54,7 @@ fn simulate_bus(options: Options, print: fn([u8]) fails io.Error) {
       reset: script.boards_at(options.resets, slot).union(drawn.reset),
     }
 
+    if pressed_slots.has(slot) { bus.press_stop() }
     before = bus
     outcome = bus.run_slot(faults)
     print(layout.row(slot, before.owner, outcome.wire, bus))

@@ -50,6 +50,19 @@ pub Order is FromText {
   }
 }
 
+// A press of the stop button at the start of a slot, as in "8".
+pub data Press { slot: Slot }
+
+pub Press is Shown {
+  fn text(self) -> Text { "{@slot}" }
+}
+
+pub Press is FromText {
+  misfit = "must be one slot, such as 8"
+
+  fn read(text: Str) -> Press? { Press { slot: try parse_slot(text) } }
+}
+
 fn parse_boards(names: Str) -> Roster? {
   if names == "all" { return everyone }
   var boards = nobody

@@ -30,3 +30,11 @@ test "rounds have to be a whole number from 1" {
 }
 
 test "an order reads back from its text" (order: Order) { expect Order.read("{order}") == order }
+
+expect Press.read("8") == Press { slot: 8 }
+
+test "a press has to be one slot number" {
+  for text in ["", "-1", "-0", "+8", " 8", "8.0", "4-7", "4,7", "panel@8", "9223372036854775808"] {
+    expect Press.read(text) is none
+  }
+}

@@ -9,6 +9,7 @@ expect_text() {
 "$PROGRAM" --help > out
 expect_text out usage
 expect_text out tea@5+3
+expect_text out 'stop button'
 
 "$PROGRAM" --cold --slots 8 > out
 expect_text out '7  panel    BPGN   BPGN 4:0 etmw'
