@@ -687,3 +687,68 @@ test "a press that's malformed or would never happen is refused" with scenarios 
     expect complaint("--stop").contains("--stop")
   })
 }
+
+// Returns the panel's frames.
+fn panel_frames(arguments: Str) -> Text {
+  var frames = List<Text>()
+  for line in rows(arguments).lines() {
+    if line.words().list() is [slot, "panel", frame, ..] and slot != "*" { frames.push(frame) }
+  }
+
+  frames.join(" ")
+}
+
+test "an order right after the button waits for the frame that ends the stopped drink"
+    with scenarios {
+  with_tool(() => {
+    arguments = "-n 23 --order tea@2+5 --stop 8 --order tea@{each(8, 9, 10)}+1"
+    expect panel_frames(arguments) == "BPGN+t BPGN+t BPGN BPGN+t BPGN"
+    expect notes(arguments)[3..] == [
+      "panel stops tea: stop button",
+      "panel starts tea",
+      "boiler ends tea",
+      "pump ends tea",
+      "boiler begins tea",
+      "pump begins tea",
+      "boiler ends tea",
+      "pump ends tea",
+      "panel serves tea",
+    ]
+  })
+}
+
+test "that frame is still sent if the button or a fault stops the order that was waiting for it"
+    with scenarios {
+  with_tool(() => {
+    orders = "-n 16 --order tea@2+5 --stop 4 --order espresso@4+1 --order milk@6+1"
+    expect panel_frames("{orders} --stop 5") == "BPGN+t BPGN BPGN+m BPGN"
+    expect panel_frames("{orders} --reset grinder@5-15") == "BPGN+t BP-N BP-N+m BP-N"
+  })
+}
+
+test "an order after the button doesn't wait if no board needs that frame" with scenarios {
+  with_tool(() => {
+    // The tea was never named, has just been ended, was already over, or has lost its pump.
+    expect panel_frames("-n 8 --order tea@0+5 --stop 1 --order milk@1+1") == "BPGN+m BPGN"
+    expect panel_frames("-n 12 --order tea@0+5 --stop 7 --order milk@7+1") == "BPGN+t BPGN BPGN+m"
+    expect panel_frames("-n 12 --order tea@0+1 --stop 8 --order milk@8+1") == "BPGN+t BPGN BPGN+m"
+    expect panel_frames("-n 8 --order tea@0+5 --stop 4 --order milk@4+1 --reset pump@5")
+      == "BPGN+t B-GN+m"
+  })
+}
+
+test "the panel is free as soon as the button has stopped its drink" with scenarios {
+  with_tool(() => {
+    expect rows("-n 5 --order tea@2+5 --stop 4 --order water@4").lines().last_items(3) == [
+      "      * panel starts water",
+      "",
+      "Timed orders: 0 served, 1 stopped, 0 refused, 0 unfinished",
+    ]
+  })
+}
+
+test "presses change nothing in a run without a timed order" with scenarios {
+  with_tool(() => {
+    expect rows("--order tea@2 --stop 2 --stop 3") == rows("--order tea@2")
+  })
+}
