@@ -1,7 +1,7 @@
 # A plain model of the boards, written from SPEC.md, README.md and NOTES.md. It works out every line
 # of the command's table from the faults and orders, and passes each slot on only if it matches.
 #
-#   options       the command's options, of which it reads --cold, --miss, --reset and --order
+#   options       the command's options, of which it reads --cold, --miss, --reset, --order and --stop
 #   options_file  a file of more options, if they're too long for one argument
 #   noisy         1 if the faults are random, so that it has to take them from the table's own notes
 
@@ -18,6 +18,7 @@ BEGIN {
     if (word[w] == "--cold") for (b = 1; b <= 4; b++) start(b, "restarting", "----")
     if (word[w] == "--miss") schedule(misses, word[w + 1])
     if (word[w] == "--reset") schedule(resets, word[w + 1])
+    if (word[w] == "--stop") presses[word[w + 1]] = 1
     if (word[w] == "--order") {
       split(word[w + 1], part, "@")
       if (split(part[2], timing, "+") == 2) has_timed_order = 1
@@ -131,6 +132,15 @@ function answer(wanted, rounds,    reason) {
   return "starts " wanted
 }
 
+# Returns the drink that the panel names in its slot. A new drink is put off by a round if this
+# frame has to end one that the button stopped.
+function name_drink(frame,    is_put_off) {
+  is_put_off = left_running != "" && obstacle(4, left_running) == ""
+  if (is_put_off) closing_slot += 4
+  left_running = ""
+  return frame == "none" || is_put_off || (slot in presses) || slot >= closing_slot ? "" : making[4]
+}
+
 # Notes what the board does about a drink. `named` is the drink in the slot's frame, if any.
 function tend_drink(b, heard_panel, named,    current) {
   current = making[b]
@@ -138,6 +148,11 @@ function tend_drink(b, heard_panel, named,    current) {
     note(name[b] " stops " current ": " obstacle(b, current))
     making[b] = ""
     if (b == 4) stopped++
+  } else if (b == 4 && current != "" && (slot in presses)) {
+    note("panel stops " current ": stop button")
+    making[b] = ""
+    stopped++
+    left_running = last_named
   } else if (b == 4) {
     if (current == "" || slot != closing_slot + 3) return
     note("panel serves " current)
@@ -166,7 +181,7 @@ function run_slot(    owner, frame, named, b, row, count, wanted, order, i) {
   owner = slot % 4 + 1
   notes = vote_note = ""
   frame = is_reset(owner) ? "none" : take_slot(owner)
-  if (owner == 4 && frame != "none" && slot < closing_slot) named = making[4]
+  if (owner == 4) named = last_named = name_drink(frame)
 
   for (b = 1; b <= 4; b++) {
     if (is_reset(b)) {

@@ -1,6 +1,7 @@
 #!/bin/sh
-# Runs the built program, $PROGRAM, for long noisy runs with timed orders. model.awk works out every
-# line from the faults. Then the drinks' safety is checked against nothing but the printed table.
+# Runs the built program, $PROGRAM, for long noisy runs with timed orders, with and without the stop
+# button. model.awk works out every line from the faults. Then the drinks' safety is checked against
+# nothing but the printed table.
 set -eu
 
 slots=100000
@@ -19,20 +20,27 @@ orders=$(awk -v slots=$slots '
   }
 ')
 
+# Prints presses of the stop button in no order, some of them in the same slot.
+presses=$(awk -v slots=$slots 'BEGIN {
+  state = 2
+  for (i = 0; i < 10000; i++) { state = state * 48271 % 2147483647; print "--stop", state % slots }
+}')
+
 # Prints the table without its notes on drinks, and with every drink in lower case.
 without_drinks() {
   grep -vE 'starts|refuses|begins|stops|ends|serves|^Timed|^$' | sed 's/+[etmw]/  /' | tr ETMW etmw
 }
 
-for noise in "--miss-rate 0.02 --reset-rate 0.005" "--miss-rate 0.1 --reset-rate 0.01 --seed 2"; do
-  "$PROGRAM" --slots $slots $noise $orders > table
+check_run() {
+  noise=$1 events=$2
+  "$PROGRAM" --slots $slots $noise $events > table
 
-  # Drinks change no list, count, vote or random fault.
+  # Drinks and the button change no list, count, vote or random fault.
   "$PROGRAM" --slots $slots $noise | without_drinks > plain
   without_drinks < table | cmp - plain
 
-  echo "$orders" > orders
-  awk -v options_file=orders -v noisy=1 -f "$(dirname "$0")/model.awk" table > checked
+  echo "$events" > events
+  awk -v options_file=events -v noisy=1 -f "$(dirname "$0")/model.awk" table > checked
   [ "$(grep -c '^ *[0-9]' checked)" -eq $slots ] || { echo "$noise: slots are missing"; exit 1; }
   for note in begins ends serves 'busy with' 'pump refuses' 'stops.*missing' 'stops.*off the'; do
     grep -q "$note" checked || { echo "$noise: no line says '$note'"; exit 1; }
@@ -45,8 +53,11 @@ for noise in "--miss-rate 0.02 --reset-rate 0.005" "--miss-rate 0.1 --reset-rate
       split("boiler pump grinder panel", name)
       split("B P G N", letter)
       needs["E"] = "BPGN"; needs["T"] = "BPN"; needs["M"] = "BN"; needs["W"] = "PN"
+      cup = 0
     }
 
+    # A drink ordered after the button goes in a new cup, while a board may still be filling
+    # the old one.
     $1 ~ /^[0-9]+$/ {
       slot = $1
       named = toupper(substr($3, 6))
@@ -62,9 +73,13 @@ for noise in "--miss-rate 0.02 --reset-rate 0.005" "--miss-rate 0.1 --reset-rate
         }
 
         is_needed = named != "" && index(needs[named], letter[b])
-        if (is_needed && making != named) over[slot + 3, named] = 1
+        if (is_needed && making != named) over[slot + 3, named, cup] = 1
+        if (b == 4 || !was_making[b]) filling[b] = cup
+        was_making[b] = making != ""
         if (making == "") continue
-        if ((slot, making) in over) broken("a drink outlived a stop or a failure to begin it")
+        if ((slot, making, filling[b]) in over) {
+          broken("a drink outlived a stop or a failure to begin it")
+        }
         for (i = 1; i <= length(needs[making]); i++) {
           if (!index(list, substr(needs[making], i, 1))) broken("a drink lacks a board")
         }
@@ -72,16 +87,28 @@ for noise in "--miss-rate 0.02 --reset-rate 0.005" "--miss-rate 0.1 --reset-rate
       }
     }
 
-    $3 == "stops" { over[slot + 3, toupper(substr($4, 1, 1))] = 1 }
+    $3 == "stops" {
+      stopped = toupper(substr($4, 1, 1))
+      for (b = 1; b <= 4; b++) if ($2 == name[b]) over[slot + 3, stopped, filling[b]] = 1
+    }
+
+    /stop button/ { cup++ }
     $3 == "begins" { for (b = 1; b <= 3; b++) if ($2 == name[b]) worked[b] = 1 }
 
     $3 == "serves" {
+      if (cup != ordered_cup) broken("served a drink that the button stopped")
       for (b = 1; b <= 3; b++) {
         if (!index(needs[toupper(substr($4, 1, 1))], letter[b])) continue
         if (!frames || worked[b] != 4 * frames) broken("served without " name[b] " all the way")
       }
     }
 
-    $3 == "starts" { frames = 0; for (b = 1; b <= 3; b++) worked[b] = 0 }
+    $3 == "starts" { ordered_cup = cup; frames = 0; for (b = 1; b <= 3; b++) worked[b] = 0 }
   ' checked
+}
+
+for rates in "--miss-rate 0.02 --reset-rate 0.005" "--miss-rate 0.1 --reset-rate 0.01 --seed 2"; do
+  check_run "$rates" "$orders"
+  check_run "$rates" "$orders $presses"
+  grep -q 'stop button' checked || { echo "$rates: the button stopped nothing"; exit 1; }
 done
