@@ -175,6 +175,13 @@ pub spec fn Bus.after_order(self, drink: Drink, rounds: Rounds?) -> Bus {
   bus
 }
 
+// Returns the bus as it is after a press of the stop button.
+pub spec fn Bus.after_press(self) -> Bus {
+  var bus = self
+  bus.press_stop()
+  bus
+}
+
 // Returns why the panel would refuse an order, or none if it would start it.
 pub spec fn Bus.answer(self, drink: Drink, rounds: Rounds?) -> Refusal? {
   var bus = self

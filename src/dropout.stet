@@ -127,9 +127,9 @@ pub proof fn a_dropouts_slot_stops_everyone(bus: Bus, faults: Faults, drink: Dri
   a_frame_without_its_boards_stops_everyone(bus, faults, drink)
 }
 
-// A board that stops a drink in its own slot stops everyone at once. Otherwise it drops out.
+// A board that a fault stops in its own slot stops everyone at once. Otherwise it drops out.
 pub proof fn stopping_is_dropping_out(bus: Bus, faults: Faults, id: BoardId, drink: Drink) {
-  require is_making(bus, id, drink)
+  require drink.needs.has(id), drinks.is_available(bus.board(id), drink)
   require not drinks.is_available(bus.after(faults).board(id), drink)
 
   claim if id == bus.owner {
@@ -188,6 +188,60 @@ pub proof fn it_keeps_following_the_panel(bus: Bus, faults: Faults, id: BoardId)
     } else if not drinks.is_available(now.board(:panel), drink) {
       stopping_is_dropping_out(bus, faults, :panel, drink)
     }
+  }
+}
+
+pub spec fn is_led(bus: Bus, drink: Drink) -> Bool {
+  bus.job(:panel).stage is :leading(led, _) and led == drink
+}
+
+// The panel first names a drink only when no other board is making it.
+pub proof fn a_new_drink_is_unmade(bus: Bus, id: BoardId, drink: Drink) {
+  require follows_the_panel(bus, id), not is_led(bus, drink), id != :panel
+
+  claim if bus.job(:panel).named_drink() == drink { not is_making(bus, id, drink) }
+
+  if has_dropped_out(bus, :panel, drink) { a_dropout_makes_nothing(bus, :panel, drink) }
+}
+
+// In the panel's slot, a board leaves a drink that's no longer led, whatever it hears.
+pub proof fn the_panels_slot_ends_it(bus: Bus, faults: Faults, id: BoardId, drink: Drink) {
+  require follows_the_panel(bus, id), not is_led(bus, drink), id != :panel, bus.owner == :panel
+
+  claim if is_making(bus, id, drink) { not is_making(bus.after(faults), id, drink) }
+
+  if has_dropped_out(bus, :panel, drink) {
+    a_dropouts_slot_stops_everyone(bus, faults, drink)
+  } else if is_making(bus, id, drink) {
+    prove bus.job(:panel).named_drink() is none
+    only_the_panel_names_a_drink(bus, faults)
+    list_after_slot(bus, faults, id)
+    job_after_slot(bus, faults, id)
+    prove bus.job(id).stage == :working(drink) and drink.needs.has(:panel)
+    if is_making(bus.after(faults), id, drink) {
+      prove bus.after(faults).board(id).live.has(:panel)
+      prove heard(bus, faults, id) is some(frame) and frame.drink is none
+    }
+  }
+}
+
+// Once the panel is done with a drink, nobody takes it up or makes it past the panel's slot.
+pub proof fn the_panels_stop_reaches_everyone(bus: Bus, faults: Faults, drink: Drink) {
+  require every id: BoardId { follows_the_panel(bus, id) }
+  require bus.job(:panel).stage == :stopping(drink) or not is_making(bus, :panel, drink)
+
+  spec now = bus.after(faults)
+  claim not is_making(now, :panel, drink)
+  claim if bus.owner == :panel or nobody_makes(bus, drink) { nobody_makes(now, drink) }
+
+  only_the_panel_names_a_drink(bus, faults)
+  prove every id: BoardId {
+    if is_making(now, id, drink) {
+      is_making(bus, id, drink) and id != :panel and bus.owner != :panel
+    }
+  } by {
+    job_after_slot(bus, faults, id)
+    if id != :panel and bus.owner == :panel { the_panels_slot_ends_it(bus, faults, id, drink) }
   }
 }
 

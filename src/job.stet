@@ -175,11 +175,20 @@ fn Job.decide(edit self, board: Board, drink: Drink) -> Event? {
 // Returns whether the board may have this job. Only the panel leads, and whoever is making a drink
 // is on the bus and lists every board that the drink needs.
 pub spec fn Job.suits(self, board: Board) -> Bool {
+  if not @knows_the_wire(board) { return false }
   drink = @drink() else return true
   (@stage is :working(_)) == (board.id != :panel)
     and drink.needs.has(board.id)
     and board.mode == :member
     and every id: BoardId { not drink.needs.has(id) or board.live.has(id) }
+}
+
+// Only the panel has a drink on the wire, and that's the one it's leading, if any.
+spec fn Job.knows_the_wire(self, board: Board) -> Bool {
+  drink = @on_wire else return @stage is not :leading(_, _)
+  board.id == :panel
+    and drinks.is_available(board, drink)
+    and if @stage is :leading(led, _) { led == drink } else { true }
 }
 
 // Returns the job as it is after `owner`'s slot, and what its board did.

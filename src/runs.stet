@@ -1,21 +1,23 @@
-// Runs that have orders between their slots. This proves that the orders change nothing but the
-// drinks, so what history.stet and recovery.stet prove of the boards holds for these runs too.
+// Runs that have orders and presses of the stop button between their slots. This proves that those
+// change nothing but the drinks, so what history.stet and recovery.stet prove of the boards holds
+// for these runs too.
 import ./board
 import ./bus { Bus, Faults }
 import ./drinks { Drink }
 import ./job { Rounds }
 import ./roster { BoardId }
 
-pub type Step = slot(Faults) | order(Drink, Rounds?)
+pub type Step = slot(Faults) | order(Drink, Rounds?) | press
 
 pub spec fn after_step(bus: Bus, step: Step) -> Bus {
   match step {
     :slot(faults) => bus.after(faults)
     :order(drink, rounds) => bus.after_order(drink, rounds)
+    :press => bus.after_press()
   }
 }
 
-spec fn after_run(start: Bus, run: [Step]) -> Bus {
+pub spec fn after_run(start: Bus, run: [Step]) -> Bus {
   last = run.last() else return start
   after_step(after_run(start, run[..run.size - 1]), last)
 }
@@ -30,8 +32,8 @@ spec fn has_same_boards(left: Bus, right: Bus) -> Bool {
   left.owner == right.owner and every id: BoardId { left.board(id) == right.board(id) }
 }
 
-// Every board has the same list, counts and mode as it would have without the orders, and the next
-// slot has the same list on the wire, or is just as empty.
+// Every board has the same list, counts and mode as it would have without the orders and presses,
+// and the next slot has the same list on the wire, or is just as empty.
 pub proof fn drinks_change_no_list(start: Bus, run: [Step], faults: Faults) {
   spec with_orders = after_run(start, run)
   spec without = after_its_slots(start, run)

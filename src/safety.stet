@@ -1,5 +1,5 @@
 // Proves that timed drinks stop safely and are served whole, for every run of the simulated bus,
-// with any faults and orders.
+// with any faults, orders and presses of the stop button.
 import ./bus { Bus, Faults }
 import ./drinks { Drink }
 import ./dropout { has_dropped_out, is_making, nobody_makes }
@@ -29,6 +29,7 @@ pub spec fn watch_of(id: BoardId, drink: Drink, run: [Step]) -> Watch {
   match last {
     :slot(faults) => watch.after_slot(faults)
     :order(ordered, rounds) => watch.after_order(ordered, rounds)
+    :press => watch.after_press()
   }
 }
 
@@ -44,6 +45,8 @@ spec fn Watch.after_order(self, drink: Drink, rounds: Rounds?) -> Watch {
     Watch { ..self, bus }
   }
 }
+
+spec fn Watch.after_press(self) -> Watch { Watch { ..self, bus: @bus.after_press() } }
 
 // Returns whether the board stops the drink in the next slot, or isn't making it after a frame that
 // calls for it.
@@ -74,37 +77,96 @@ pub proof fn a_failed_drink_stops_everywhere(
   id: BoardId,
   drink: Drink,
   run: [Step],
-  rounds: Rounds,
+  peer: BoardId,
+  later: [Step],
 ) {
   spec watch = watch_of(id, drink, run)
   claim if watch.slots_since_failing is some(slots) {
     not is_making(watch.bus, id, drink) and (slots < 3 or nobody_makes(watch.bus, drink))
   }
 
-  // A new order for the drink starts the watch again, so no board may still be making the old one.
-  claim if watch.bus.answer(drink, rounds) is none { not is_making(watch.bus, id, drink) }
+  // A new order for the drink starts the watch again, but gives no board longer on the old one.
+  claim if watch.slots_since_failing is some(slots)
+      and keeps_making(watch.bus, peer, drink, later) {
+    slots + slot_count(later) < 3
+  }
 
   every_run_is_safe(id, drink, run)
   if has_dropped_out(watch.bus, id, drink) { dropout.a_dropout_makes_nothing(watch.bus, id, drink) }
-}
-
-proof fn a_free_drink_is_unmade(bus: Bus, id: BoardId, drink: Drink) {
-  require dropout.follows_the_panel(bus, id)
-
-  claim if bus.job(:panel).stage == :idle and drinks.is_available(bus.board(:panel), drink) {
-    not is_making(bus, id, drink)
+  if watch.slots_since_failing is not none and keeps_making(watch.bus, peer, drink, later) {
+    no_order_puts_off_the_stop(watch, peer, later)
   }
 }
 
-// A board that failed has stopped everyone, or will by its own slot.
+spec fn slot_count(run: [Step]) -> Int { run.count(step => step is :slot(_)) }
+
+// Returns whether the board is making the drink before the run, and after each of its steps.
+spec fn keeps_making(start: Bus, id: BoardId, drink: Drink, run: [Step]) -> Bool {
+  is_making(runs.after_run(start, run), id, drink)
+    and (run.is_empty() or keeps_making(start, id, drink, run[..run.size - 1]))
+}
+
+// The next slot of board `id` will take `peer` off the drink.
+spec fn will_stop(bus: Bus, id: BoardId, peer: BoardId, drink: Drink) -> Bool {
+  dropout.follows_the_panel(bus, peer)
+    and (has_dropped_out(bus, id, drink)
+      or (id == :panel and peer != :panel and not dropout.is_led(bus, drink)))
+}
+
+proof fn no_order_puts_off_the_stop(watch: Watch, peer: BoardId, later: [Step]) {
+  require watch.is_safe(), watch.slots_since_failing is not none
+  require keeps_making(watch.bus, peer, watch.drink, later)
+
+  spec now = runs.after_run(watch.bus, later)
+  claim is_making(watch.bus, peer, watch.drink) and will_stop(now, watch.id, peer, watch.drink)
+  claim slot_count(later) + now.owner.slots_until(watch.id) == watch.bus.owner.slots_until(watch.id)
+
+  if later.last() is some(last) {
+    earlier = later[..later.size - 1]
+    no_order_puts_off_the_stop(watch, peer, earlier)
+    a_step_nears_the_stop(runs.after_run(watch.bus, earlier), last, watch.id, peer, watch.drink)
+    prove slot_count(later) == slot_count(earlier) + if last is :slot(_) { 1 } else { 0 }
+  }
+}
+
+proof fn a_step_nears_the_stop(bus: Bus, step: Step, id: BoardId, peer: BoardId, drink: Drink) {
+  require will_stop(bus, id, peer, drink)
+  require is_making(bus, peer, drink), is_making(runs.after_step(bus, step), peer, drink)
+
+  spec now = runs.after_step(bus, step)
+  claim will_stop(now, id, peer, drink)
+  claim now.owner.slots_until(id)
+    == bus.owner.slots_until(id) - if step is :slot(_) { 1 } else { 0 }
+
+  if step is :slot(faults) {
+    dropout.it_keeps_following_the_panel(bus, faults, peer)
+    if has_dropped_out(bus, id, drink) {
+      if id == bus.owner {
+        dropout.a_dropouts_slot_stops_everyone(bus, faults, drink)
+      } else {
+        dropout.a_dropout_lasts_until_its_slot(bus, faults, id, drink)
+      }
+    } else if bus.owner == :panel {
+      dropout.the_panels_slot_ends_it(bus, faults, peer, drink)
+    } else {
+      dropout.job_after_slot(bus, faults, :panel)
+    }
+  }
+}
+
+// A board that failed has stopped everyone, or will by its own slot. The button stops the panel
+// without its dropping out.
 spec fn Watch.is_spreading(self) -> Bool {
   slots = @slots_since_failing else return true
-  nobody_makes(@bus, @drink)
-    or (has_dropped_out(@bus, @id, @drink) and slots + @bus.owner.slots_until(@id) < 3)
+  has_left =
+    has_dropped_out(@bus, @id, @drink) or (@id == :panel and not is_making(@bus, :panel, @drink))
+  nobody_makes(@bus, @drink) or (has_left and slots + @bus.owner.slots_until(@id) < 3)
 }
 
 spec fn Watch.is_safe(self) -> Bool {
-  dropout.follows_the_panel(@bus, @id) and dropout.is_listed_fairly(@bus, @id) and @is_spreading()
+  dropout.is_listed_fairly(@bus, @id)
+    and @is_spreading()
+    and every peer: BoardId { dropout.follows_the_panel(@bus, peer) }
 }
 
 proof fn every_run_is_safe(id: BoardId, drink: Drink, run: [Step]) {
@@ -116,11 +178,15 @@ proof fn every_run_is_safe(id: BoardId, drink: Drink, run: [Step]) {
     every_run_is_safe(id, drink, earlier)
     match last {
       :slot(faults) => {
-        dropout.it_keeps_following_the_panel(watch.bus, faults, id)
+        prove every peer: BoardId { dropout.follows_the_panel(watch.bus.after(faults), peer) } by {
+          dropout.it_keeps_following_the_panel(watch.bus, faults, peer)
+        }
+
         dropout.it_stays_listed_fairly(watch.bus, faults, id)
         a_slot_keeps_it_spreading(watch, faults)
       }
       :order(ordered, rounds) => an_order_keeps_it_safe(watch, ordered, rounds)
+      :press => a_press_keeps_it_safe(watch)
     }
   }
 }
@@ -131,13 +197,21 @@ proof fn an_order_keeps_it_safe(watch: Watch, drink: Drink, rounds: Rounds?) {
   claim watch.after_order(drink, rounds).is_safe()
 }
 
+proof fn a_press_keeps_it_safe(watch: Watch) {
+  require watch.is_safe()
+
+  claim watch.after_press().is_safe()
+}
+
 proof fn a_slot_keeps_it_spreading(watch: Watch, faults: Faults) {
   require watch.is_safe()
 
   claim watch.after_slot(faults).is_spreading()
 
   Watch { bus, id, drink, .. } = watch
-  if watch.slots_since_failing is none {
+  if id == :panel and (bus.job(id).stage == :stopping(drink) or not is_making(bus, id, drink)) {
+    dropout.the_panels_stop_reaches_everyone(bus, faults, drink)
+  } else if watch.slots_since_failing is none {
     dropout.job_after_slot(bus, faults, id)
     if bus.next_outcome(faults).event(id) is some(:stops(stopped, _)) and stopped == drink {
       dropout.stopping_is_dropping_out(bus, faults, id, drink)
@@ -176,15 +250,11 @@ spec fn Watch.is_on_schedule(self) -> Bool {
   has_failed = @slots_since_failing is not none
   is_at_work = is_making(@bus, @id, @drink)
   match @bus.job(:panel).stage {
+    :starting(drink, rounds) if drink == @drink => @frames == 0 and rounds == @rounds
     :leading(drink, frames_left) if drink == @drink => @frames + frames_left == @rounds
-      and if @frames == 0 {
-        frames_left > 0 and not has_failed and (@id == :panel or not is_at_work)
-      } else {
-        @frames > 0
-          and (has_failed
-            or @id == :panel
-            or (is_at_work and @slots_worked == 4 * (@frames - 1) + 1 + Int(@bus.owner)))
-      }
+      and (has_failed
+        or @id == :panel
+        or (is_at_work and @slots_worked == 4 * (@frames - 1) + 1 + Int(@bus.owner)))
     :waiting(drink) if drink == @drink => @frames == @rounds
       and @bus.owner != :panel
       and if has_failed {
@@ -209,6 +279,7 @@ proof fn every_run_is_on_schedule(id: BoardId, drink: Drink, run: [Step]) {
     match last {
       :slot(faults) => a_slot_keeps_it_on_schedule(watch, faults)
       :order(ordered, rounds) => an_order_keeps_it_on_schedule(watch, ordered, rounds)
+      :press => a_press_keeps_it_on_schedule(watch)
     }
   }
 }
@@ -217,9 +288,9 @@ proof fn an_order_keeps_it_on_schedule(watch: Watch, drink: Drink, rounds: Round
   require watch.is_safe(), watch.is_on_schedule()
 
   claim watch.after_order(drink, rounds).is_on_schedule()
-
-  a_free_drink_is_unmade(watch.bus, watch.id, watch.drink)
 }
+
+proof fn a_press_keeps_it_on_schedule(watch: Watch) { claim watch.after_press().is_on_schedule() }
 
 proof fn a_slot_keeps_it_on_schedule(watch: Watch, faults: Faults) {
   require watch.is_safe(), watch.is_on_schedule(), watch.drink.needs.has(watch.id)
@@ -235,6 +306,10 @@ proof fn a_slot_keeps_it_on_schedule(watch: Watch, faults: Faults) {
     dropout.list_after_slot(bus, faults, :panel)
     dropout.list_after_slot(bus, faults, id)
     prove is_making(bus, :panel, drink)
+    if id != :panel and not dropout.is_led(bus, drink) {
+      dropout.a_new_drink_is_unmade(bus, id, drink)
+    }
+
     if id == bus.owner and has_dropped_out(bus, id, drink) {
       dropout.a_dropouts_slot_stops_everyone(bus, faults, drink)
     }

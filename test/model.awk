@@ -1,7 +1,7 @@
 # A plain model of the boards, written from SPEC.md, README.md and NOTES.md. It works out every line
 # of the command's table from the faults and orders, and passes each slot on only if it matches.
 #
-#   options       the command's options, of which it reads --cold, --miss, --reset, --order and --stop
+#   options       the command's options. It reads --cold, --miss, --reset, --order and --stop
 #   options_file  a file of more options, if they're too long for one argument
 #   noisy         1 if the faults are random, so that it has to take them from the table's own notes
 
