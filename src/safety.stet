@@ -17,6 +17,7 @@ pub spec data Watch {
   frames: Int,                // the frames that have named the drink
   slots_worked: Int,          // the length of the board's latest unbroken stretch of making it
   slots_since_failing: Int?,  // the slots since it first stopped the drink or failed to begin it
+  is_pressed: Bool,           // whether anyone has pressed the stop button
 }
 
 // Returns the watch over a run from a cold start. A warm start is a cold start and some calm slots,
@@ -34,7 +35,16 @@ pub spec fn watch_of(id: BoardId, drink: Drink, run: [Step]) -> Watch {
 }
 
 spec fn Watch.start(bus: Bus, id: BoardId, drink: Drink, rounds: Int) -> Watch {
-  Watch { bus, id, drink, rounds, frames: 0, slots_worked: 0, slots_since_failing: none }
+  Watch {
+    bus,
+    id,
+    drink,
+    rounds,
+    frames: 0,
+    slots_worked: 0,
+    slots_since_failing: none,
+    is_pressed: false,
+  }
 }
 
 spec fn Watch.after_order(self, drink: Drink, rounds: Rounds?) -> Watch {
@@ -46,7 +56,9 @@ spec fn Watch.after_order(self, drink: Drink, rounds: Rounds?) -> Watch {
   }
 }
 
-spec fn Watch.after_press(self) -> Watch { Watch { ..self, bus: @bus.after_press() } }
+spec fn Watch.after_press(self) -> Watch {
+  Watch { ..self, bus: @bus.after_press(), is_pressed: true }
+}
 
 // Returns whether the board stops the drink in the next slot, or isn't making it after a frame that
 // calls for it.
@@ -334,5 +346,33 @@ proof fn serving_needs_everyone(watch: Watch, faults: Faults) {
   if has_dropped_out(bus, id, drink) {
     dropout.a_dropout_makes_nothing(bus, id, drink)
     if id == bus.owner { dropout.a_dropouts_slot_stops_everyone(bus, faults, drink) }
+  }
+}
+
+// The panel never serves a drink if the button has been pressed since it started it, and isn't
+// making it after the slot of the press.
+pub proof fn a_stopped_drink_is_never_served(drink: Drink, run: [Step], faults: Faults) {
+  spec watch = watch_of(:panel, drink, run)
+  claim if watch.is_pressed {
+    watch.bus.next_outcome(faults).event(:panel) != :serves(drink)
+      and not is_making(watch.bus.after(faults), :panel, drink)
+  }
+
+  every_run_heeds_the_button(drink, run)
+  dropout.job_after_slot(watch.bus, faults, :panel)
+}
+
+proof fn every_run_heeds_the_button(drink: Drink, run: [Step]) {
+  spec watch = watch_of(:panel, drink, run)
+  claim if watch.is_pressed and is_making(watch.bus, :panel, drink) {
+    watch.bus.job(:panel).stage == :stopping(drink)
+  }
+
+  if run.last() is some(last) {
+    earlier = run[..run.size - 1]
+    every_run_heeds_the_button(drink, earlier)
+    if last is :slot(faults) {
+      dropout.job_after_slot(watch_of(:panel, drink, earlier).bus, faults, :panel)
+    }
   }
 }
