@@ -156,9 +156,6 @@ pub proof fn a_stopped_drink_stays_stopped(bus: Bus, faults: Faults, drink: Drin
 
   only_the_panel_names_a_drink(bus, faults)
   prove not is_making(bus, :panel, drink)
-  prove every id: BoardId { not is_making(bus.after(faults), id, drink) } by {
-    job_after_slot(bus, faults, id)
-  }
 }
 
 // The board works only on a drink that the panel has on the wire, or has dropped out of.
@@ -213,13 +210,12 @@ pub proof fn the_panels_slot_ends_it(bus: Bus, faults: Faults, id: BoardId, drin
   if has_dropped_out(bus, :panel, drink) {
     a_dropouts_slot_stops_everyone(bus, faults, drink)
   } else if is_making(bus, id, drink) {
-    prove bus.job(:panel).named_drink() is none
     only_the_panel_names_a_drink(bus, faults)
     list_after_slot(bus, faults, id)
     job_after_slot(bus, faults, id)
     prove bus.job(id).stage == :working(drink) and drink.needs.has(:panel)
     if is_making(bus.after(faults), id, drink) {
-      prove bus.after(faults).board(id).live.has(:panel)
+      // To go on it has to list the panel, so it has heard the frame that ends the drink.
       prove heard(bus, faults, id) is some(frame) and frame.drink is none
     }
   }

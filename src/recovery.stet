@@ -176,7 +176,6 @@ proof fn keeps_counting(bus: Bus, slots: Int, id: BoardId, peer: BoardId) {
 
   if id != bus.owner and Roster.between(id, bus.owner.next()).has(peer) {
     hears_the_slot(bus, id, peer)
-    prove is_recent(bus, id, slots)
     prove has_counted_right(bus, id, peer) and bus.board(id).mode != :restarting
     if peer == bus.owner {
       prove is_sending(calm(bus), peer) == (frame_of(bus) is not none)
@@ -202,7 +201,6 @@ proof fn keeps_sharing(bus: Bus, slots: Int, id: BoardId, peer: BoardId) {
         prove bus.board(bus.owner).live.has(peer)
       } else if not bus.board(id).live.has(peer) {
         prove id != bus.owner and bus.board(id).mode == :listening
-        prove is_recent(bus, id, slots)
         hears_the_slot(bus, id, peer)
         prove bus.board(id).agreed.minus(bus.owner) == nobody
         first_frame_agrees(bus, slots, id)

@@ -137,7 +137,6 @@ proof fn no_order_puts_off_the_stop(watch: Watch, peer: BoardId, later: [Step]) 
     earlier = later[..later.size - 1]
     no_order_puts_off_the_stop(watch, peer, earlier)
     a_step_nears_the_stop(runs.after_run(watch.bus, earlier), last, watch.id, peer, watch.drink)
-    prove slot_count(later) == slot_count(earlier) + if last is :slot(_) { 1 } else { 0 }
   }
 }
 
@@ -317,7 +316,6 @@ proof fn a_slot_keeps_it_on_schedule(watch: Watch, faults: Faults) {
     dropout.only_the_panel_names_a_drink(bus, faults)
     dropout.list_after_slot(bus, faults, :panel)
     dropout.list_after_slot(bus, faults, id)
-    prove is_making(bus, :panel, drink)
     if id != :panel and not dropout.is_led(bus, drink) {
       dropout.a_new_drink_is_unmade(bus, id, drink)
     }
