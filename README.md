@@ -4,7 +4,8 @@ An espresso machine's boiler, pump, grinder and panel boards share one wire and 
 slots. Each frame carries the sender's list of live boards. A board counts the frames that agree and
 disagree with its own list, and unless the agreeing ones win, it goes quiet and listens for a round
 before it rejoins. This command simulates missed frames and resets, and prints every board's list
-and drinks, slot by slot. It also shows how a drink that takes time stops when it loses a board.
+and drinks, slot by slot. It also shows how a drink that takes time stops when it loses a board, or
+when someone presses the stop button.
 
 ## Running it
 
@@ -42,13 +43,14 @@ slot  owner    frame  boiler          pump            grinder         panel
 | `--reset grinder@4-11` | These boards lose their memory, and are down through these slots. |
 | `--order espresso@5` | Asks the panel for a drink at the end of the slot. The drink takes no time. |
 | `--order tea@5+3` | Asks for a timed drink, which takes this many rounds: a whole number from 1. |
+| `--stop 8` | Presses the panel's stop button at the start of the slot. |
 | `--miss-rate 0.1` | Each board misses each frame with this chance. |
 | `--reset-rate 0.02` | Each board is reset in each slot with this chance. |
 | `--seed 7` | Chooses the random faults. The same seed gives the same run. The default is 1. |
 
-`--miss`, `--reset` and `--order` can be repeated. The exit code is 2 for a wrong option, including
-an event that starts after the last slot, and 1 if the table couldn't be written. A closed pipe ends
-the command quietly, with 141.
+`--miss`, `--reset`, `--order` and `--stop` can be repeated. The exit code is 2 for a wrong option,
+including an event that starts after the last slot, and 1 if the table couldn't be written. A closed
+pipe ends the command quietly, with 141.
 
 Every drink needs the panel. Water also needs the pump, milk the boiler, and tea both. Espresso
 needs all four boards.
@@ -101,6 +103,45 @@ panel's capital first shows in the next row. A slot's notes go: faults, the vote
 to panel, then orders as given. A run with a timed order closes by counting each of those once, by
 what the panel did. Unfinished means that it's still making the drink.
 
+## The stop button
+Here someone stops a tea, and orders milk instead.
+
+    tmp/main --slots 12 --order tea@2+5 --stop 5 --order milk@6+1
+
+```
+slot  owner    frame  boiler          pump            grinder         panel
+   0  boiler   BPGN   BPGN 1:0 etmw   BPGN 4:0 etmw   BPGN 3:0 etmw   BPGN 2:0 etmw
+   1  pump     BPGN   BPGN 2:0 etmw   BPGN 1:0 etmw   BPGN 4:0 etmw   BPGN 3:0 etmw
+   2  grinder  BPGN   BPGN 3:0 etmw   BPGN 2:0 etmw   BPGN 1:0 etmw   BPGN 4:0 etmw
+      * panel starts tea
+   3  panel    BPGN+t BPGN 4:0 eTmw   BPGN 3:0 eTmw   BPGN 2:0 etmw   BPGN 1:0 eTmw
+      * boiler begins tea
+      * pump begins tea
+   4  boiler   BPGN   BPGN 1:0 eTmw   BPGN 4:0 eTmw   BPGN 3:0 etmw   BPGN 2:0 eTmw
+   5  pump     BPGN   BPGN 2:0 eTmw   BPGN 1:0 eTmw   BPGN 4:0 etmw   BPGN 3:0 etmw
+      * panel stops tea: stop button
+   6  grinder  BPGN   BPGN 3:0 eTmw   BPGN 2:0 eTmw   BPGN 1:0 etmw   BPGN 4:0 etmw
+      * panel starts milk
+   7  panel    BPGN   BPGN 4:0 etmw   BPGN 3:0 etmw   BPGN 2:0 etmw   BPGN 1:0 etMw
+      * boiler ends tea
+      * pump ends tea
+   8  boiler   BPGN   BPGN 1:0 etmw   BPGN 4:0 etmw   BPGN 3:0 etmw   BPGN 2:0 etMw
+   9  pump     BPGN   BPGN 2:0 etmw   BPGN 1:0 etmw   BPGN 4:0 etmw   BPGN 3:0 etMw
+  10  grinder  BPGN   BPGN 3:0 etmw   BPGN 2:0 etmw   BPGN 1:0 etmw   BPGN 4:0 etMw
+  11  panel    BPGN+m BPGN 4:0 etMw   BPGN 3:0 etmw   BPGN 2:0 etmw   BPGN 1:0 etMw
+      * boiler begins milk
+
+Timed orders: 0 served, 1 stopped, 0 refused, 1 unfinished
+```
+
+- **Pressing.** The panel stops its timed drink in the slot of the press, even the one in which it
+  would have served it. If a fault stops the drink in that slot anyway, the note gives that reason.
+  A press while the panel is making nothing does nothing, and nor does a second one in a slot.
+- **On the wire.** The panel's next frame names no drink, even if it's in the slot of the press. The
+  other boards go on until that frame, and end the drink on hearing it.
+- **Ordering again.** The panel takes a new order at once. If the other boards are still waiting for
+  the frame that ends the stopped drink, it sends that first, and names the new one a round later.
+
 ## What's proved
 For any board, whatever it hears (src/board.stet, src/drinks.stet, src/job.stet):
 - It sends only in its own slot.
@@ -115,7 +156,9 @@ For any board, whatever it hears (src/board.stet, src/drinks.stet, src/job.stet)
   alone on its list offers nothing.
 - The panel starts a drink just when it offers it and is making nothing. Another board begins one
   just when it offers it, is needed for it, was making nothing, and hears the panel name it.
-- It stops a drink in just the slot in which it no longer offers it.
+- It stops a drink in just the slot in which it no longer offers it, or its stop button is pressed.
+  The button is the reason only if it still offers the drink.
+- After a press, the panel names no drink in that slot. A press with no drink changes nothing.
 
 For each slot of the simulated bus (src/bus.stet):
 - The slots come in order, no two frames meet, and the frame on the wire is the slot owner's.
@@ -130,13 +173,14 @@ For every run from a cold start, of any length and with any misses and resets (s
 - No board starts a drink unless it heard each other required board in that board's last slot. A
   board that has been reset since then still counts, until its next slot shows that it's gone.
 
-For every such run, with any orders between its slots (src/safety.stet, src/runs.stet):
+For every such run, with any orders and presses between its slots (src/safety.stet, src/runs.stet):
 - Once a required board stops a drink, or isn't making it after a frame that names it, that board
   doesn't take it up again, and from three slots later no board is making it. That lasts until the
-  panel starts a new timed order for that drink, which it does only when no board is making it.
+  panel starts a new timed order for that drink, which gives no board longer on the old one.
 - The panel serves a drink only if it named it once for each round, no required board stopped it or
   failed to begin it, and each of the others made it for four slots a round, without a break.
-- Orders change no list, count or vote. So the other proofs here hold with timed drinks too.
+- The panel never serves a drink if the stop button has been pressed since it started it.
+- Orders and presses change no list, count or vote. So the other proofs here hold with them too.
 
 Once the faults stop, whatever state they left the bus in (src/recovery.stet):
 - After two rounds, every board that's sending has the same list, which names just those boards.
@@ -154,18 +198,19 @@ nothing at all keeps sending.
   for every board and slot.
 - Boards that stay down, and one that stays deaf, don't keep the working boards off the bus for more
   than four rounds, if those outnumber the deaf. That's tested from every reachable state.
-- A timed drink is served, and on time, if none of its boards is lost. The proofs only say when it
-  mustn't be. That, and when a board notes that it refuses or ends a drink, are tested by examples
-  and by the model below.
+- A timed drink is served, and on time, if none of its boards is lost and nobody presses the button.
+  The proofs only say when it mustn't be. That, when an order after a press waits a round, and when
+  a board notes that it refuses or ends a drink, are tested by examples and by the model below.
 - The default start, on a machine that's already running, is a state that a cold start reaches. So
   the proofs about runs cover it too.
-- The command runs one slot for each row, with the faults that were asked for, puts each order to
-  the panel, and prints what happened. A plain model (test/model.awk) works out every list, count,
-  note and answer, for scheduled runs with an order in each slot, and for a million noisy slots with
-  400 orders. In the noisy run it reads the faults from the table.
+- The command runs one slot for each row, with the faults that were asked for, puts each order and
+  press to the panel, and prints what happened. A plain model (test/model.awk) works out every list,
+  count, note and answer, for scheduled runs with an order in each slot, and for a million noisy
+  slots with 400 orders. In the noisy run it reads the faults from the table.
 - The model also works out the capitals, the notes on drinks and the closing count, for two noisy
-  runs of 100,000 slots with 15,000 orders, most of them timed. The same runs without their orders
-  have the same lists, counts, votes and random faults.
+  runs of 100,000 slots with 15,000 orders, most of them timed, each with and without 10,000
+  presses. The same runs with no orders or presses have the same lists, counts, votes and random
+  faults.
 - The faults in a run's notes are enough to repeat it. That's tested on generated noisy runs.
 - Wrong options, and the rates and seeds of the random faults, are tested by examples.
 
