@@ -143,42 +143,52 @@ Timed orders: 0 served, 1 stopped, 0 refused, 1 unfinished
   the frame that ends the stopped drink, it sends that first, and names the new one a round later.
 
 ## What's proved
+A round is four slots, one for each board. A board *offers* the drinks whose letters the table shows
+for it. It *stops* a timed drink when a fault or the button cuts it short, and *ends* one when the
+panel's frame names none.
+
 For any board, whatever it hears (src/board.stet, src/drinks.stet, src/job.stet):
 - It sends only in its own slot.
-- It sends just when agreeing frames outnumber disagreeing ones, counting its own, except that it
-  lets its first slot after a reset pass.
-- It counts a frame as agreeing just when the lists match, with the sender added to its own, and
-  counts each sender at most once a round. After a reset, it counts nothing until its own slot.
-- While it's listening, it takes the boards whose slots are still to come from the first frame that
-  it hears, and keeps each of them until that board's slot. It changes sides just when it has
-  followed a lone sender and then hears from a larger group, whose other slots are still to come.
+- There it sends if agreeing frames outnumber disagreeing ones, counting its own, and otherwise it's
+  silent. After a reset, it counts nothing until its own slot, and lets that slot pass.
+- It counts a frame as agreeing just when the frame's list is its own list with the sender added. It
+  counts each sender at most once a round.
+- A listening board starts with no list. Before it judges the first frame that it hears, it copies
+  from it the boards that are still to send before its own slot. It keeps each of those until that
+  board's slot.
+- A listening board changes sides in just one case: it has heard only a board that's alone, and then
+  hears the first of a pair. It follows the pair, and recounts the lone frame as disagreeing.
 - It offers a drink just when it's sending and every required board is on its list. A board that's
   alone on its list offers nothing.
-- The panel starts a drink just when it offers it and is making nothing. Another board begins one
-  just when it offers it, is needed for it, was making nothing, and hears the panel name it.
-- It stops a drink in just the slot in which it no longer offers it, or its stop button is pressed.
-  The button is the reason only if it still offers the drink.
-- After a press, the panel names no drink in that slot. A press with no drink changes nothing.
+- The panel accepts an order just when it offers that drink and is making nothing.
+- Another board begins a drink just when it hears the panel name it, is required for it, offers it,
+  and was making nothing.
+- A board stops its drink as soon as it no longer offers it. The panel also stops in the slot of a
+  press, and gives the button as the reason only if it still offers the drink. Nothing else stops a
+  drink.
+- The panel names no drink in the slot of a press. A press while it's making nothing does nothing.
 
 For each slot of the simulated bus (src/bus.stet):
-- The slots come in order, no two frames meet, and the frame on the wire is the slot owner's.
-- A board that's reset forgets everything and sends nothing. Every other board is run once, and
-  hears the wire unless it misses the frame.
+- The slots come in order, no two boards send at once, and the frame on the wire is from the board
+  whose slot it is.
+- A board that's reset forgets everything and sends nothing. Every other board follows the rules
+  above, and hears the slot's frame unless it's told to miss it.
 - No board is ever making a drink while it's off the bus, or while its list lacks a required board.
 
 For every run from a cold start, of any length and with any misses and resets (src/history.stet):
 - A board that went quiet or was reset is up and silent for a whole round before it sends again.
   That round may begin with the slot in which it went quiet.
-- A board that sends has counted just the frames that reached it since its last slot.
-- No board starts a drink unless it heard each other required board in that board's last slot. A
-  board that has been reset since then still counts, until its next slot shows that it's gone.
+- When a board sends, it has counted every frame that reached it since its last slot, and no other.
+- No board starts a drink unless it heard each other required board in that board's last slot. One
+  of those may have been reset since, which only shows in its next slot.
 
-For every such run, with any orders and presses between its slots (src/safety.stet, src/runs.stet):
-- Once a required board stops a drink, or isn't making it after a frame that names it, that board
-  doesn't take it up again, and from three slots later no board is making it. That lasts until the
-  panel starts a new timed order for that drink, which gives no board longer on the old one.
-- The panel serves a drink only if it named it once for each round, no required board stopped it or
-  failed to begin it, and each of the others made it for four slots a round, without a break.
+For every such run, with any orders and presses as well (src/safety.stet, src/runs.stet):
+- Once a required board stops a drink or fails to begin it, that board never takes it up again, and
+  three slots later no board is making it. That includes a stop by the button. A new timed order is
+  a new drink, even of the same kind, and doesn't keep any board on the old one for longer.
+- The panel serves a drink only if it named it once for each round ordered, and every other required
+  board made it for all those rounds without a break. It never serves one that a required board
+  stopped or failed to begin.
 - The panel never serves a drink if the stop button has been pressed since it started it.
 - Orders and presses change no list, count or vote. So the other proofs here hold with them too.
 
@@ -188,10 +198,14 @@ Once the faults stop, whatever state they left the bus in (src/recovery.stet):
 - After three rounds, all four are sending, with all four on their lists. They stay so until the
   next fault.
 
-The proofs stop at the simulated bus, whose only faults are missed frames and resets. They take the
-menu's required boards as given, and say nothing about the command around the bus. While faults go
-on, they don't promise that the lists agree, or that the right board goes quiet. A board that hears
-nothing at all keeps sending.
+What the proofs leave out:
+- They cover the simulated bus, whose only faults are missed frames and resets. They take each
+  drink's required boards as given, and say nothing about reading options or printing the table.
+- While faults go on, they don't promise that the lists agree, or that the right board goes quiet. A
+  board that hears nothing at all keeps sending.
+- The rules on making, stopping and serving are about timed drinks. An order without `+` is only
+  checked at the panel, which may start it while a required board is restarting, or is still making
+  a drink that was stopped.
 
 ## What's only tested
 - On a healthy bus, one board missing one frame silences that board and nobody else. That's tested
