@@ -43,3 +43,37 @@ The documents allow each of these, but they could hurt a user.
   No healthy board went quiet. In 40,000 more, one board missed the same slots over and over, after
   a few faults anywhere, and no healthy board stayed off the bus.
 - 1,500 random runs without `--stop` print just what the build from before the button does.
+
+## 2027-01-07, second review, at 96e0c16
+No new bug was found. The code hasn't changed since the review above, so its slowdown is still open.
+
+### For the owner to decide
+The documents allow each of these, but they could hurt a user.
+- **Two misses on a healthy bus can silence both boards that heard everything.** Unlike the cases
+  above, this needs no board to be deaf or down.
+  - Whenever just two boards miss one frame, they stay and the other two go quiet. So in
+    `--order milk@2+3 --miss pump,grinder@4`, the milk stops in slot 7, though neither of its boards
+    had a fault.
+  - `--miss pump@0 --miss panel@2` silences three boards, and no drink is offered in slots 4 to 7.
+    The one that keeps sending is the panel, which missed a frame.
+- **A drink that was made in full can be reported as stopped.** In `--order tea@2+1 --miss panel@9`,
+  the boiler and pump end the tea in slot 7. Slot 9 says `panel stops tea: missing pump`, and the
+  count is the same as for a half-made tea. Someone who orders again would fill a full cup.
+- **A board can begin a timed drink while another that it needs is already down.** In
+  `--reset pump@2 --order tea@2+3`, the boiler begins tea in slot 3 with no pump, and stops in
+  slot 5. The owner accepted that the panel takes such an order, but the boiler also runs.
+
+### What was tried
+- Every state with timed drinks and the button, which the first review only sampled. A model written
+  for this review, after reading the code, reaches 90,479 states with orders of 1 to 3 rounds. The
+  built program was driven to each, and given every distinct mix of misses, resets and a press, then
+  a random order and two calm rounds. In all 7.3 million cases, every row and note matched. No board
+  began a drink late, or carried an old drink into a new order.
+- In that model, no run of faults in one board stops a drink that doesn't need that board, if the
+  bus was healthy when it was ordered.
+- Every pair and triple of misses and resets in the first three rounds, with the first in round
+  one: 69,510 runs, to see who goes quiet. They gave the first point above.
+- The random faults. 814 seeds, with negative ones and both 64-bit extremes, all gave different
+  runs. Each board's share of faults fits the rates, for six pairs of rates over 400,000 slots each.
+- 1,000 random runs without a timed order print just what the build from before timed drinks does.
+  Ten million noisy slots take 5.6 s against its 5.2 s, and memory doesn't grow with the run.
