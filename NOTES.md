@@ -27,6 +27,7 @@
     drink needs.
 12. Drinks and the stop button change no list, count, vote or random fault.
 13. A drink that the button stopped is never served.
+14. An order without `+` never starts while any board is making a drink.
 
 ## Other rules
 - The boards share a slot clock that survives a reset. Clock drift, and frames that arrive with

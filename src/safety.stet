@@ -374,3 +374,11 @@ proof fn every_run_heeds_the_button(drink: Drink, run: [Step]) {
     }
   }
 }
+
+// An order without rounds starts only while no board is making any drink.
+pub proof fn an_untimed_order_finds_every_board_free(id: BoardId, drink: Drink, run: [Step]) {
+  spec bus = watch_of(id, drink, run).bus
+  claim if bus.answer(drink, none) is none { bus.job(id).drink() is none }
+
+  every_run_is_safe(id, drink, run)
+}

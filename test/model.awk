@@ -119,6 +119,7 @@ function obstacle(b, wanted) {
 function answer(wanted, rounds,    reason) {
   reason = obstacle(4, wanted)
   if (reason == "" && making[4] != "") reason = "busy with " making[4]
+  if (reason == "" && !rounds && last_named != "") reason = "busy with " last_named
   if (reason != "") {
     if (rounds) refused++
     return "refuses " wanted ": " reason
