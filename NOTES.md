@@ -48,7 +48,7 @@
 - The panel goes by its own list. So it may take an order while it's outvoted, or while it lists a
   board that's deaf or newly reset. If the order is timed, rule 9 then stops the drink.
 - An order without `+` takes no time and changes nothing, so a board that fails later doesn't stop
-  it. The panel refuses it too while it's busy, and the closing count leaves it out.
+  it. The closing count leaves it out.
 - A board does at most one thing about a drink in a slot. One that stops a drink doesn't also refuse
   the frame of that slot, but it does refuse a later frame that still names the drink.
 - A board that's off the bus, or that misses the frame, fails to begin a drink without a note of

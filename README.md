@@ -88,7 +88,9 @@ Timed orders: 0 served, 1 stopped, 0 refused, 0 unfinished
 ```
 
 - **Ordering.** The panel refuses an order if it's off the bus, if a board is missing, or, last, if
-  it's busy. It's busy from when it starts a timed drink until it serves or stops it.
+  it's busy. It's busy from when it starts a timed drink until it serves or stops it. For an order
+  without `+`, a panel that's making nothing is still busy with any drink that it named in its last
+  slot, since other boards may be making that. An order in the panel's own slot goes by that slot.
 - **On the wire.** The panel names the drink in its next frames, one for each round, as in `BPGN+t`.
   That plays no part in whether a frame agrees. The other boards learn of it only by those frames.
 - **Beginning.** Each other board that the drink needs, if it's sending and was making nothing,
@@ -139,8 +141,9 @@ Timed orders: 0 served, 1 stopped, 0 refused, 1 unfinished
   A press while the panel is making nothing does nothing, and nor does a second one in a slot.
 - **On the wire.** The panel's next frame names no drink, even if it's in the slot of the press. The
   other boards go on until that frame, and end the drink on hearing it.
-- **Ordering again.** The panel takes a new order at once. If the other boards are still waiting for
-  the frame that ends the stopped drink, it sends that first, and names the new one a round later.
+- **Ordering again.** The panel takes a timed order at once. If the other boards are still waiting
+  for the frame that ends the stopped drink, it sends that first, and names the new one a round
+  later.
 
 ## What's proved
 A round is four slots, one for each board. A board *offers* the drinks whose letters the table shows
@@ -160,7 +163,8 @@ For any board, whatever it hears (src/board.stet, src/drinks.stet, src/job.stet)
   hears the first of a pair. It follows the pair, and recounts the lone frame as disagreeing.
 - It offers a drink just when it's sending and every required board is on its list. A board that's
   alone on its list offers nothing.
-- The panel accepts an order just when it offers that drink and is making nothing.
+- The panel accepts an order just when it offers that drink and is making nothing, and, if the order
+  has no `+`, named no drink in its last slot.
 - Another board begins a drink just when it hears the panel name it, is required for it, offers it,
   and was making nothing.
 - A board stops its drink as soon as it no longer offers it. The panel also stops in the slot of a
@@ -190,6 +194,7 @@ For every such run, with any orders and presses as well (src/safety.stet, src/ru
   board made it for all those rounds without a break. It never serves one that a required board
   stopped or failed to begin.
 - The panel never serves a drink if the stop button has been pressed since it started it.
+- An order without `+` never starts while any board is making a drink.
 - Orders and presses change no list, count or vote. So the other proofs here hold with them too.
 
 Once the faults stop, whatever state they left the bus in (src/recovery.stet):
@@ -204,8 +209,7 @@ What the proofs leave out:
 - While faults go on, they don't promise that the lists agree, or that the right board goes quiet. A
   board that hears nothing at all keeps sending.
 - The rules on making, stopping and serving are about timed drinks. An order without `+` is only
-  checked at the panel, which may start it while a required board is restarting, or is still making
-  a drink that was stopped.
+  checked at the panel, which may start it while a required board is restarting.
 
 ## What's only tested
 - On a healthy bus, one board missing one frame silences that board and nobody else. That's tested

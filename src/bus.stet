@@ -116,7 +116,7 @@ pub fn Bus.run_slot(edit self, faults: Faults) -> Outcome {
   for edit board in @boards {
     if faults.reset.has(board.id) {
       board = Board.new(board.id)
-    } else if board.begin_slot(@owner, @jobs[Int(board.id)].named_drink()) is some(frame) {
+    } else if board.begin_slot(@owner, @jobs[Int(board.id)].named_drink(board)) is some(frame) {
       if wire is not none { panic("two boards sent in one slot") }
       wire = frame
     }
@@ -158,7 +158,7 @@ pub spec fn Faults.heard_by(self, id: BoardId, wire: Frame?) -> Frame? {
 
 // Returns the frame that the next slot's owner sends, unless it's reset.
 pub spec fn Bus.owners_frame(self) -> Frame? {
-  @board(@owner).next_frame(@job(@owner).named_drink())
+  @board(@owner).next_frame(@job(@owner).named_drink(@board(@owner)))
 }
 
 // Returns the bus as it is after its next slot.

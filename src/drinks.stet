@@ -12,7 +12,7 @@ pub table Drink | letter: Str | capital: Str | needs: Roster {
 pub type Refusal =
   | quiet            // The board isn't sending, so nobody has confirmed its list.
   | missing(Roster)  // The drink needs these boards, which aren't on the list.
-  | busy(Drink)      // The panel is making this drink.
+  | busy(Drink)      // The panel is making this drink, or other boards may still be.
   | stop_button      // Someone has pressed the panel's stop button.
 
 // Returns why the board's list rules out the drink, or none if it allows it.

@@ -30,6 +30,8 @@ spec fn heard(bus: Bus, faults: Faults, id: BoardId) -> Frame? {
   faults.heard_by(id, bus.next_frame(faults))
 }
 
+spec fn next_named(bus: Bus) -> Drink? { bus.job(:panel).named_drink(bus.board(:panel)) }
+
 // What a slot does to a board's list.
 pub proof fn list_after_slot(bus: Bus, faults: Faults, id: BoardId) {
   spec before = bus.board(id)
@@ -68,7 +70,21 @@ pub proof fn job_after_slot(bus: Bus, faults: Faults, id: BoardId) {
 // A frame names just the drink that the panel is leading.
 pub proof fn only_the_panel_names_a_drink(bus: Bus, faults: Faults) {
   claim if bus.next_frame(faults) is some(frame) {
-    frame.drink == if bus.owner == :panel { bus.job(:panel).named_drink() } else { none }
+    frame.drink == if bus.owner == :panel { next_named(bus) } else { none }
+  }
+}
+
+// The panel remembers the drink that its frame really named.
+pub proof fn the_panel_remembers_its_frame(bus: Bus, faults: Faults) {
+  require bus.owner == :panel
+
+  claim bus.after(faults).job(:panel).last_named == bus.next_frame(faults)?.drink
+
+  job_after_slot(bus, faults, :panel)
+  list_after_slot(bus, faults, :panel)
+  only_the_panel_names_a_drink(bus, faults)
+  if bus.next_frame(faults) is not none and bus.job(:panel).stage != :idle {
+    prove bus.after(faults).board(:panel).live == bus.board(:panel).live
   }
 }
 
@@ -158,10 +174,13 @@ pub proof fn a_stopped_drink_stays_stopped(bus: Bus, faults: Faults, drink: Drin
   prove not is_making(bus, :panel, drink)
 }
 
-// The board works only on a drink that the panel has on the wire, or has dropped out of.
+// Unless the panel has been reset since its last slot, the board works only on the drink that it
+// named there. The panel still lists that drink's boards, or has dropped out of it.
 pub spec fn follows_the_panel(bus: Bus, id: BoardId) -> Bool {
   :working(drink) = bus.job(id).stage else return true
-  bus.job(:panel).on_wire == drink or has_dropped_out(bus, :panel, drink)
+  if bus.board(:panel).mode == :restarting { return true }
+  bus.job(:panel).last_named == drink
+    and (drinks.is_available(bus.board(:panel), drink) or has_dropped_out(bus, :panel, drink))
 }
 
 pub proof fn it_keeps_following_the_panel(bus: Bus, faults: Faults, id: BoardId) {
@@ -196,7 +215,7 @@ pub spec fn is_led(bus: Bus, drink: Drink) -> Bool {
 pub proof fn a_new_drink_is_unmade(bus: Bus, id: BoardId, drink: Drink) {
   require follows_the_panel(bus, id), not is_led(bus, drink), id != :panel
 
-  claim if bus.job(:panel).named_drink() == drink { not is_making(bus, id, drink) }
+  claim if next_named(bus) == drink { not is_making(bus, id, drink) }
 
   if has_dropped_out(bus, :panel, drink) { a_dropout_makes_nothing(bus, :panel, drink) }
 }

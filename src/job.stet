@@ -21,9 +21,9 @@ pub type Stage =
 // A board's part in a timed drink.
 pub data Job {
   stage: Stage = :idle,
-  // The drink that the panel's last frame named, for as long as it lists that drink's boards. They
-  // may be making it until they hear a frame that names none.
-  on_wire: Drink? = none,
+  // The drink that the panel named in its last slot. Other boards may be making it until the
+  // panel's next slot, even if the panel has stopped it.
+  last_named: Drink? = none,
 }
 
 // What a board does about a drink in a slot.
@@ -43,11 +43,18 @@ pub fn Job.drink(self) -> Drink? {
   }
 }
 
+// Returns the drink that the panel named in its last slot, unless it has lost one of that drink's
+// boards since. After such a loss, its next slot stops the drink everywhere, whatever it names.
+pub fn Job.on_wire(self, board: Board) -> Drink? {
+  drink = try @last_named
+  if drinks.is_available(board, drink) { drink } else { none }
+}
+
 // Returns the drink that the board's next frame names.
-pub fn Job.named_drink(self) -> Drink? {
+pub fn Job.named_drink(self, board: Board) -> Drink? {
   match @stage {
     // A board that's still making an earlier drink would go on with it, and not begin this one.
-    :starting(drink, _) if @on_wire is none => drink
+    :starting(drink, _) if @on_wire(board) is none => drink
     :leading(drink, frames) if frames > 0 => drink
     else => none
   }
@@ -56,8 +63,12 @@ pub fn Job.named_drink(self) -> Drink? {
 // Returns why the panel refuses the order, or none if it starts the drink. An order without rounds
 // takes no time.
 pub fn Job.take_order(edit self, panel: Board, drink: Drink, rounds: Rounds?) -> Refusal? {
-  // The panel starts a drink just when its list allows that and it's making nothing.
-  claim (result is none) == (drinks.is_available(panel, drink) and old @stage == :idle)
+  // The panel starts a drink just when its list allows that and it's making nothing. For an order
+  // without rounds, it must also have named no drink in its last slot.
+  claim (result is none)
+    == (drinks.is_available(panel, drink)
+      and old @stage == :idle
+      and (rounds is not none or old @last_named is none))
 
   // Being busy is the last reason that it gives.
   claim if not drinks.is_available(panel, drink) { result == drinks.refusal(panel, drink) }
@@ -71,6 +82,7 @@ pub fn Job.take_order(edit self, panel: Board, drink: Drink, rounds: Rounds?) ->
 
   if drinks.refusal(panel, drink) is some(reason) { return reason }
   if @drink() is some(current) { return :busy(current) }
+  if rounds is none and @last_named is some(earlier) { return :busy(earlier) }
   if rounds is some(count) { @stage = :starting(drink, count) }
   none
 }
@@ -79,7 +91,7 @@ pub fn Job.take_order(edit self, panel: Board, drink: Drink, rounds: Rounds?) ->
 // stop, since a fault in it would be the reason instead.
 pub fn Job.press_stop(edit self) {
   // The next frame names no drink.
-  claim @named_drink() is none
+  claim every board: Board { @named_drink(board) is none }
 
   // It marks the drink that the panel is making, and with no drink it does nothing.
   claim self == match (old self).drink() {
@@ -129,8 +141,11 @@ pub fn Job.end_slot(edit self, board: Board, owner: BoardId, heard: Frame?) -> E
     none => (old self).drink()
   }
 
-  if owner == :panel { @on_wire = @named_drink() }
-  if @on_wire is some(drink) and not drinks.is_available(board, drink) { @on_wire = none }
+  if board.mode != :member {
+    @last_named = none  // It was silent in its last slot, or has been reset since.
+  } else if owner == :panel {
+    @last_named = @named_drink(board)
+  }
 
   if @drink() is some(drink) and drinks.refusal(board, drink) is some(reason) {
     @stage = :idle
@@ -145,7 +160,7 @@ pub fn Job.end_slot(edit self, board: Board, owner: BoardId, heard: Frame?) -> E
       return :ends(drink)
     }
     // The panel is still on the bus, so it has sent a frame in its slot, whatever it heard.
-    :starting(drink, rounds) => if owner == :panel and @on_wire == drink {
+    :starting(drink, rounds) => if owner == :panel and @last_named == drink {
       @stage = :leading(drink, rounds - 1)
     }
     :leading(drink, frames) => if owner == :panel {
@@ -183,11 +198,11 @@ pub spec fn Job.suits(self, board: Board) -> Bool {
     and every id: BoardId { not drink.needs.has(id) or board.live.has(id) }
 }
 
-// Only the panel has a drink on the wire, and that's the one it's leading, if any.
+// Only a panel that's sending has named a drink, and that's the one it's leading, if any.
 spec fn Job.knows_the_wire(self, board: Board) -> Bool {
-  drink = @on_wire else return @stage is not :leading(_, _)
+  drink = @last_named else return @stage is not :leading(_, _)
   board.id == :panel
-    and drinks.is_available(board, drink)
+    and board.mode == :member
     and if @stage is :leading(led, _) { led == drink } else { true }
 }
 

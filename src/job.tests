@@ -23,7 +23,7 @@ test "the panel names a drink once a round, and serves it three slots after it n
   expect job.take_order(panel, :tea, 2) is none
   for slot in 0..16 {
     owner = BoardId.all[slot % 4]
-    if owner == :panel { named.push(job.named_drink()) }
+    if owner == :panel { named.push(job.named_drink(panel)) }
 
     // It needn't hear its own frames.
     heard: Frame? = if owner == :panel { none } else { plain }
@@ -56,7 +56,7 @@ test "a board works from the first frame that names its drink, until the panel n
   expect job.end_slot(pump, :panel, names_tea) == :begins(:tea)
   expect job.end_slot(pump, :boiler, plain) is none
   expect job.end_slot(pump, :panel, names_tea) is none
-  expect job.drink() == :tea and job.named_drink() is none
+  expect job.drink() == :tea and job.named_drink(pump) is none
   expect job.end_slot(pump, :panel, plain) == :ends(:tea)
   expect job == Job {}
 }
@@ -90,7 +90,7 @@ test "stopping comes before serving" {
 test "a reset stops a drink, and the panel doesn't name it again" {
   var job = Job { stage: :leading(:milk, 5) }
   expect job.end_slot(Board.new(:panel), :pump, plain) == :stops(:milk, :quiet)
-  expect job.named_drink() is none
+  expect job.named_drink(member(:panel, everyone)) is none
 }
 
 test "losing a board that the drink doesn't need stops nothing" {
@@ -104,7 +104,7 @@ test "a drink is on the wire from the frame that names it to the one that names 
   var job = Job { stage: :starting(:tea, 1) }, on_wire = List<Drink?>()
   for slot in 0..8 {
     expect job.end_slot(panel, BoardId.all[slot % 4], plain) is none
-    on_wire.push(job.on_wire)
+    on_wire.push(job.on_wire(panel))
   }
 
   expect on_wire == [none, none, none, :tea, :tea, :tea, :tea, none]
@@ -112,26 +112,26 @@ test "a drink is on the wire from the frame that names it to the one that names 
 
 test "a drink that loses a board is off the wire, so the next one is named at once" {
   panel = member(:panel, everyone.minus(:pump))
-  var job = Job { stage: :leading(:tea, 1), on_wire: :tea }
+  var job = Job { stage: :leading(:tea, 1), last_named: :tea }
   expect job.end_slot(panel, :pump, none) == :stops(:tea, :missing(Roster.only(:pump)))
   expect job.take_order(panel, :milk, 1) is none
-  expect job.named_drink() == :milk
+  expect job.named_drink(panel) == :milk
 }
 
 test "the button stops a drink at any stage and in any slot, even the one that would serve it" {
+  panel = member(:panel, everyone)
   var job = Job {
     stage: each(Stage.starting(:tea, 2), Stage.leading(:tea, 1), Stage.waiting(:tea)),
   }
 
   for _ in 0..each(1, 2) { job.press_stop() }
-  expect job.named_drink() is none
-  expect job.end_slot(member(:panel, everyone), each(BoardId.all), plain)
-    == :stops(:tea, :stop_button)
+  expect job.named_drink(panel) is none
+  expect job.end_slot(panel, each(BoardId.all), plain) == :stops(:tea, :stop_button)
   expect job.drink() is none
 }
 
 test "a fault in the slot of a press is the reason for the stop" {
-  var job = Job { stage: :leading(:tea, 1), on_wire: :tea }
+  var job = Job { stage: :leading(:tea, 1), last_named: :tea }
   job.press_stop()
   expect job.end_slot(Board.new(:panel), :pump, plain) == :stops(:tea, :quiet)
   expect job == Job {}

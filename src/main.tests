@@ -737,12 +737,14 @@ test "an order after the button doesn't wait if no board needs that frame" with 
   })
 }
 
-test "the panel is free as soon as the button has stopped its drink" with scenarios {
+test "the button frees the panel at once, but only for a timed order" with scenarios {
   with_tool(() => {
-    expect rows("-n 5 --order tea@2+5 --stop 4 --order water@4").lines().last_items(3) == [
+    arguments = "-n 5 --order tea@2+5 --stop 4 --order water@4 --order water@4+1"
+    expect rows(arguments).lines().last_items(4) == [
+      "      * panel refuses water: busy with tea",
       "      * panel starts water",
       "",
-      "Timed orders: 0 served, 1 stopped, 0 refused, 0 unfinished",
+      "Timed orders: 0 served, 1 stopped, 0 refused, 1 unfinished",
     ]
   })
 }

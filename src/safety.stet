@@ -316,6 +316,7 @@ proof fn a_slot_keeps_it_on_schedule(watch: Watch, faults: Faults) {
     dropout.only_the_panel_names_a_drink(bus, faults)
     dropout.list_after_slot(bus, faults, :panel)
     dropout.list_after_slot(bus, faults, id)
+    if bus.owner == :panel { dropout.the_panel_remembers_its_frame(bus, faults) }
     if id != :panel and not dropout.is_led(bus, drink) {
       dropout.a_new_drink_is_unmade(bus, id, drink)
     }
