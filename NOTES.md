@@ -28,6 +28,7 @@
 12. Drinks and the stop button change no list, count, vote or random fault.
 13. A drink that the button stopped is never served.
 14. An order without `+` never starts while any board is making a drink.
+15. A run's time grows with its slots plus its options, and not with the two multiplied.
 
 ## Other rules
 - The boards share a slot clock that survives a reset. Clock drift, and frames that arrive with

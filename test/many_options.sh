@@ -27,3 +27,40 @@ expect_quick 2000000 noted_misses
 
 seq -f '--reset=pump@%.0f' 0 50 1999999 > regular_resets
 expect_quick 2000000 regular_resets
+
+# Prints 40,000 of one option for a million slots. Their ranges are short, overlap widely or run far
+# past the last slot.
+draw_options() {
+  awk -v option="$1" -v arrangement="$2" '
+    function below(limit) { state = state * 16807 % 2147483647; return state % limit }
+
+    function first_slot(i) {
+      if (arrangement == "rising") return 25 * i
+      if (arrangement == "falling") return 999999 - 25 * i
+      return arrangement == "together" ? 500000 : below(1000000)
+    }
+
+    function value(slot,    kind) {
+      kind = below(3)
+      if (option == "stop") return slot
+      if (option == "order") return drink[1 + below(4)] "@" slot (kind ? "+" kind : "")
+      return boards[1 + below(5)] "@" slot "-" \
+        (kind ? slot + below(kind == 1 ? 4 : 1000000) : "9223372036854775807")
+    }
+
+    BEGIN {
+      state = 1
+      split("boiler pump grinder panel all", boards)
+      split("espresso tea milk water", drink)
+      for (i = 0; i < 40000; i++) print "--" option "=" value(first_slot(i))
+    }
+  '
+}
+
+set_limit -n 1000000
+for option in miss reset order stop; do
+  for arrangement in rising falling shuffled together; do
+    draw_options $option $arrangement > "${option}_$arrangement"
+    expect_quick 1000000 "${option}_$arrangement"
+  done
+done
