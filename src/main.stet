@@ -4,7 +4,7 @@ import io
 import ./bus { Bus, Faults }
 import ./noise { Chance, Noise }
 import ./report { Layout }
-import ./script { Order, Press, Spell }
+import ./script { Order, Press, Schedule, Spell }
 import ./tally { Tally }
 
 type SlotCount = Int where it >= 1, "must be at least 1"
@@ -44,14 +44,16 @@ fn simulate_bus(options: Options, print: fn([u8]) fails io.Error) {
   var bus = if options.cold { Bus.cold() } else { Bus.warm() }
   var noise = Noise.new(options.miss_rate, options.reset_rate, options.seed)
   var tally = Tally.new()
+  var misses = Schedule.new(options.misses), resets = Schedule.new(options.resets)
+  orders_by_slot = options.orders.group_by(order => order.slot)
   pressed_slots = Set.of(options.presses.map(press => press.slot))
   layout = Layout.new(options.slots - 1)
   print(layout.heading())
   for slot in 0..options.slots {
     drawn = noise.next_faults()
     faults = Faults {
-      missed_by: script.boards_at(options.misses, slot).union(drawn.missed_by),
-      reset: script.boards_at(options.resets, slot).union(drawn.reset),
+      missed_by: misses.next_boards().union(drawn.missed_by),
+      reset: resets.next_boards().union(drawn.reset),
     }
 
     if pressed_slots.has(slot) { bus.press_stop() }
@@ -62,8 +64,8 @@ fn simulate_bus(options: Options, print: fn([u8]) fails io.Error) {
     print(report.vote_note(before.board(before.owner), bus.board(before.owner)))
     print(report.drink_notes(outcome))
     tally.count_event(outcome.event(:panel))
-    for order in options.orders {
-      if order.slot != slot { continue }
+    orders = orders_by_slot.get(slot) else continue
+    for order in orders {
       refusal = bus.order(order.drink, order.rounds)
       print(report.order_note(order.drink, refusal))
       tally.count_answer(order, refusal)
