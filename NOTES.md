@@ -29,6 +29,7 @@
 13. A drink that the button stopped is never served.
 14. An order without `+` never starts while any board is making a drink.
 15. A run's time grows with its slots plus its options, and not with the two multiplied.
+16. A timed drink never waits a round without a note that says why.
 
 ## Other rules
 - The boards share a slot clock that survives a reset. Clock drift, and frames that arrive with

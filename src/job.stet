@@ -33,6 +33,7 @@ pub type Event =
   | stops(Drink, Refusal)
   | ends(Drink)
   | serves(Drink)
+  | delays(Drink, earlier: Drink)  // The panel's frame had to end an earlier drink first.
 
 // Returns the drink that the board is making.
 pub fn Job.drink(self) -> Drink? {

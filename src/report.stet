@@ -91,6 +91,7 @@ fn describe(event: Event) -> Text {
     :stops(drink, reason) => "stops {drink.name}: {explain(reason)}"
     :ends(drink) => "ends {drink.name}"
     :serves(drink) => "serves {drink.name}"
+    :delays(drink, earlier) => "delays {drink.name}: ending {earlier.name} first"
   }
 }
 

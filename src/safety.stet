@@ -383,3 +383,17 @@ pub proof fn an_untimed_order_finds_every_board_free(id: BoardId, drink: Drink, 
 
   every_run_is_safe(id, drink, run)
 }
+
+// The panel reports a delay just when its slot goes by and leaves it making a drink that no frame
+// has named yet.
+pub proof fn a_waiting_drink_is_reported(drink: Drink, run: [Step], faults: Faults) {
+  spec watch = watch_of(:panel, drink, run)
+  spec now = watch.after_slot(faults)
+  spec event = watch.bus.next_outcome(faults).event(:panel)
+  claim (event is some(:delays(delayed, _)) and delayed == drink)
+    == (watch.bus.owner == :panel and is_making(now.bus, :panel, drink) and now.frames == 0)
+
+  every_run_is_on_schedule(:panel, drink, run)
+  dropout.job_after_slot(watch.bus, faults, :panel)
+  if watch.bus.owner == :panel { dropout.the_panel_remembers_its_frame(watch.bus, faults) }
+}

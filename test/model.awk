@@ -134,10 +134,10 @@ function answer(wanted, rounds,    reason) {
 }
 
 # Returns the drink that the panel names in its slot. A new drink is put off by a round if this
-# frame has to end one that the button stopped.
+# frame has to end one that the button stopped, which is then left in `ending`.
 function name_drink(frame,    is_put_off) {
   is_put_off = left_running != "" && obstacle(4, left_running) == ""
-  if (is_put_off) closing_slot += 4
+  if (is_put_off) { closing_slot += 4; ending = left_running }
   left_running = ""
   return frame == "none" || is_put_off || (slot in presses) || slot >= closing_slot ? "" : making[4]
 }
@@ -154,6 +154,8 @@ function tend_drink(b, heard_panel, named,    current) {
     making[b] = ""
     stopped++
     left_running = last_named
+  } else if (b == 4 && current != "" && ending != "") {
+    note("panel delays " current ": ending " ending " first")
   } else if (b == 4) {
     if (current == "" || slot != closing_slot + 3) return
     note("panel serves " current)
@@ -180,7 +182,7 @@ function is_reset(b) {
 # Runs the model for one slot, and returns the lines that the command should have printed.
 function run_slot(    owner, frame, named, b, row, count, wanted, order, i) {
   owner = slot % 4 + 1
-  notes = vote_note = ""
+  notes = vote_note = ending = ""
   frame = is_reset(owner) ? "none" : take_slot(owner)
   if (owner == 4) named = last_named = name_drink(frame)
 

@@ -28,7 +28,8 @@ presses=$(awk -v slots=$slots 'BEGIN {
 
 # Prints the table without its notes on drinks, and with every drink in lower case.
 without_drinks() {
-  grep -vE 'starts|refuses|begins|stops|ends|serves|^Timed|^$' | sed 's/+[etmw]/  /' | tr ETMW etmw
+  grep -vE 'starts|refuses|begins|stops|ends|serves|delays|^Timed|^$' |
+    sed 's/+[etmw]/  /' | tr ETMW etmw
 }
 
 check_run() {
@@ -111,4 +112,5 @@ for rates in "--miss-rate 0.02 --reset-rate 0.005" "--miss-rate 0.1 --reset-rate
   check_run "$rates" "$orders"
   check_run "$rates" "$orders $presses"
   grep -q 'stop button' checked || { echo "$rates: the button stopped nothing"; exit 1; }
+  grep -q delays checked || { echo "$rates: no drink had to wait"; exit 1; }
 done
