@@ -1,11 +1,7 @@
 # Notes
 
 ## Open questions
-- Should a timed order that comes right after the stop button wait, or be refused? In
-  `--order tea@2+5 --stop 8 --order milk@8+1`, the other boards are still making tea when the milk
-  is ordered. If the frame of slot 11 named milk, they'd never end the tea or begin the milk, which
-  breaks rules 9 and 10. So the panel starts the milk at once, names no drink in slot 11, and names
-  milk from slot 15. Refusing it would be safe too, but the button is there to order another drink.
+None.
 
 ## Rules that must always hold
 1. A board sends only in its own slot, so no two boards ever talk at once.

@@ -127,6 +127,7 @@ slot  owner    frame  boiler          pump            grinder         panel
    7  panel    BPGN   BPGN 4:0 etmw   BPGN 3:0 etmw   BPGN 2:0 etmw   BPGN 1:0 etMw
       * boiler ends tea
       * pump ends tea
+      * panel delays milk: ending tea first
    8  boiler   BPGN   BPGN 1:0 etmw   BPGN 4:0 etmw   BPGN 3:0 etmw   BPGN 2:0 etMw
    9  pump     BPGN   BPGN 2:0 etmw   BPGN 1:0 etmw   BPGN 4:0 etmw   BPGN 3:0 etMw
   10  grinder  BPGN   BPGN 3:0 etmw   BPGN 2:0 etmw   BPGN 1:0 etmw   BPGN 4:0 etMw
@@ -143,7 +144,7 @@ Timed orders: 0 served, 1 stopped, 0 refused, 1 unfinished
   other boards go on until that frame, and end the drink on hearing it.
 - **Ordering again.** The panel takes a timed order at once. If the other boards are still waiting
   for the frame that ends the stopped drink, it sends that first, and names the new one a round
-  later.
+  later. The slot that holds the new drink back has a note that says so, as slot 7 does here.
 
 ## What's proved
 A round is four slots, one for each board. A board *offers* the drinks whose letters the table shows
@@ -195,6 +196,7 @@ For every such run, with any orders and presses as well (src/safety.stet, src/ru
   stopped or failed to begin.
 - The panel never serves a drink if the stop button has been pressed since it started it.
 - An order without `+` never starts while any board is making a drink.
+- The panel reports a delay just when its slot leaves it making a drink that it hasn't named yet.
 - Orders and presses change no list, count or vote. So the other proofs here hold with them too.
 
 Once the faults stop, whatever state they left the bus in (src/recovery.stet):

@@ -138,10 +138,14 @@ pub fn Job.end_slot(edit self, board: Board, owner: BoardId, heard: Frame?) -> E
   // What it's making changes only as the event says.
   claim @drink() == match result {
     some(:begins(drink)) => drink
+    none | some(:delays(_, _)) => (old self).drink()
     some(_) => none
-    none => (old self).drink()
   }
 
+  // A drink waits only for the one that the panel named in its last slot.
+  claim if result is some(:delays(_, earlier)) { old @last_named == earlier }
+
+  was_on_wire = @on_wire(board)
   if board.mode != :member {
     @last_named = none  // It was silent in its last slot, or has been reset since.
   } else if owner == :panel {
@@ -161,7 +165,8 @@ pub fn Job.end_slot(edit self, board: Board, owner: BoardId, heard: Frame?) -> E
       return :ends(drink)
     }
     // The panel is still on the bus, so it has sent a frame in its slot, whatever it heard.
-    :starting(drink, rounds) => if owner == :panel and @last_named == drink {
+    :starting(drink, rounds) => if owner == :panel {
+      if was_on_wire is some(earlier) { return :delays(drink, earlier) }
       @stage = :leading(drink, rounds - 1)
     }
     :leading(drink, frames) => if owner == :panel {

@@ -263,6 +263,7 @@ spec fn Watch.is_on_schedule(self) -> Bool {
   match @bus.job(:panel).stage {
     :starting(drink, rounds) if drink == @drink => @frames == 0 and rounds == @rounds
     :leading(drink, frames_left) if drink == @drink => @frames + frames_left == @rounds
+      and @frames >= 1
       and (has_failed
         or @id == :panel
         or (is_at_work and @slots_worked == 4 * (@frames - 1) + 1 + Int(@bus.owner)))
