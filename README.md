@@ -146,6 +146,18 @@ Timed orders: 0 served, 1 stopped, 0 refused, 1 unfinished
   for the frame that ends the stopped drink, it sends that first, and names the new one a round
   later. The slot that holds the new drink back has a note that says so, as slot 7 does here.
 
+## Limits
+A board knows only what it hears, so it can't do better in these cases.
+- **Boards that heard everything can be the ones that go quiet.** After the two misses of
+  `--miss pump,grinder@4`, it's the panel and the boiler that do. With only two boards up, one miss
+  can do it: `--reset boiler,grinder@0-19 --miss panel@5` silences the pump.
+- **A drink that was made in full can count as stopped, so the cup may be full.** In
+  `--order tea@2+1 --miss panel@9`, the boiler and pump end the tea in slot 7. The panel then misses
+  the pump's frame, and stops the tea a slot before it would have served it.
+- **A board can begin a drink while another that it needs has just gone down.** In
+  `--reset pump@2 --order tea@2+3`, the boiler begins tea in slot 3. It stops in slot 5, when the
+  pump's slot is empty.
+
 ## What's proved
 A round is four slots, one for each board. A board *offers* the drinks whose letters the table shows
 for it. It *stops* a timed drink when a fault or the button cuts it short, and *ends* one when the
