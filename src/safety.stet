@@ -396,5 +396,4 @@ pub proof fn a_waiting_drink_is_reported(drink: Drink, run: [Step], faults: Faul
 
   every_run_is_on_schedule(:panel, drink, run)
   dropout.job_after_slot(watch.bus, faults, :panel)
-  if watch.bus.owner == :panel { dropout.the_panel_remembers_its_frame(watch.bus, faults) }
 }
