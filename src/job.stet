@@ -142,7 +142,9 @@ pub fn Job.end_slot(edit self, board: Board, owner: BoardId, heard: Frame?) -> E
     some(_) => none
   }
 
-  // A drink waits only for the one that the panel named in its last slot.
+  // While it's on the bus, the panel remembers what it named until its next slot. A new drink waits
+  // only for that one.
+  claim if owner != :panel and board.mode == :member { @last_named == old @last_named }
   claim if result is some(:delays(_, earlier)) { old @last_named == earlier }
 
   was_on_wire = @on_wire(board)
