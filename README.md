@@ -244,7 +244,7 @@ What the proofs leave out:
   presses. The same runs with no orders or presses have the same lists, counts, votes and random
   faults.
 - The faults in a run's notes are enough to repeat it. That's tested on generated noisy runs.
-- A run's time grows with its slots plus its options. That's timed on a million slots or two, with
+- A run's time grows with its slots plus its options. That's timed on up to two million slots, with
   40,000 to 50,000 misses, resets, orders or presses, sorted and not (test/many_options.sh).
 - Wrong options, and the rates and seeds of the random faults, are tested by examples.
 

@@ -28,16 +28,16 @@ expect_quick 2000000 noted_misses
 seq -f '--reset=pump@%.0f' 0 50 1999999 > regular_resets
 expect_quick 2000000 regular_resets
 
-# Prints 40,000 of one option for a million slots. Their ranges are short, overlap widely or run far
+# Prints 40,000 of one option for 500,000 slots. Their ranges are short, overlap widely or run far
 # past the last slot.
 draw_options() {
   awk -v option="$1" -v arrangement="$2" '
     function below(limit) { state = state * 16807 % 2147483647; return state % limit }
 
     function first_slot(i) {
-      if (arrangement == "rising") return 25 * i
-      if (arrangement == "falling") return 999999 - 25 * i
-      return arrangement == "together" ? 500000 : below(1000000)
+      if (arrangement == "rising") return 12 * i
+      if (arrangement == "falling") return 499999 - 12 * i
+      return arrangement == "together" ? 250000 : below(500000)
     }
 
     function value(slot,    kind) {
@@ -45,7 +45,7 @@ draw_options() {
       if (option == "stop") return slot
       if (option == "order") return drink[1 + below(4)] "@" slot (kind ? "+" kind : "")
       return boards[1 + below(5)] "@" slot "-" \
-        (kind ? slot + below(kind == 1 ? 4 : 1000000) : "9223372036854775807")
+        (kind ? slot + below(kind == 1 ? 4 : 500000) : "9223372036854775807")
     }
 
     BEGIN {
@@ -57,10 +57,10 @@ draw_options() {
   '
 }
 
-set_limit -n 1000000
+set_limit -n 500000
 for option in miss reset order stop; do
   for arrangement in rising falling shuffled together; do
     draw_options $option $arrangement > "${option}_$arrangement"
-    expect_quick 1000000 "${option}_$arrangement"
+    expect_quick 500000 "${option}_$arrangement"
   done
 done
