@@ -17,6 +17,36 @@ fn complaint(arguments: Str) -> Text {
   outcome.stderr.lines()[0]
 }
 
+// Returns just the notes between the rows.
+fn notes(arguments: Str) -> List<Text> {
+  rows(arguments).lines().filter_map(line => line.strip_prefix("      * ").map(text => "{text}"))
+}
+
+// Returns the options that schedule the faults which a table's notes tell of.
+fn noted_faults(table_text: Str) -> Text {
+  var options = "", slot = ""
+  for line in table_text.lines() {
+    match line.words().list() {
+      ["*", name, "misses", ..] => options += " --miss {name}@{slot}"
+      ["*", name, "is", ..] => options += " --reset {name}@{slot}"
+      ["*", ..] => {}
+      words => slot = words[0]
+    }
+  }
+
+  options
+}
+
+// Returns the panel's frames.
+fn panel_frames(arguments: Str) -> Text {
+  var frames = List<Text>()
+  for line in rows(arguments).lines() {
+    if line.words().list() is [slot, "panel", frame, ..] and slot != "*" { frames.push(frame) }
+  }
+
+  frames.join(" ")
+}
+
 test "a healthy machine offers every drink" with scenarios {
   expected = """
     Each board shows its list, agreeing:disagreeing frames and drinks after the slot.
@@ -78,11 +108,6 @@ test "a board that misses a frame goes quiet, listens and rejoins" with scenario
           * grinder joins: 4 agreeing, 0 disagreeing
     """
   with_tool(() => { expect rows("--miss grinder@3 -n 11") == expected })
-}
-
-// Returns just the notes between the rows.
-fn notes(arguments: Str) -> List<Text> {
-  rows(arguments).lines().filter_map(line => line.strip_prefix("      * ").map(text => "{text}"))
 }
 
 test "a board that's held in reset stays off the lists until it has listened" with scenarios {
@@ -227,21 +252,6 @@ test "random faults follow the seed, and add to the scheduled ones" with scenari
     expect rows("--miss-rate 1 --reset pump@2") == rows("--miss all@0-19 --reset pump@2")
     expect rows("--reset-rate 1") == rows("--reset all@0-19")
   })
-}
-
-// Returns the options that schedule the faults which a table's notes tell of.
-fn noted_faults(table_text: Str) -> Text {
-  var options = "", slot = ""
-  for line in table_text.lines() {
-    match line.words().list() {
-      ["*", name, "misses", ..] => options += " --miss {name}@{slot}"
-      ["*", name, "is", ..] => options += " --reset {name}@{slot}"
-      ["*", ..] => {}
-      words => slot = words[0]
-    }
-  }
-
-  options
 }
 
 test "the faults in a run's notes are enough to repeat it" (seed: Int, is_cold: Bool)
@@ -686,16 +696,6 @@ test "a press that's malformed or would never happen is refused" with scenarios 
     expect complaint("--stop -1").contains("--stop must be one slot")
     expect complaint("--stop").contains("--stop")
   })
-}
-
-// Returns the panel's frames.
-fn panel_frames(arguments: Str) -> Text {
-  var frames = List<Text>()
-  for line in rows(arguments).lines() {
-    if line.words().list() is [slot, "panel", frame, ..] and slot != "*" { frames.push(frame) }
-  }
-
-  frames.join(" ")
 }
 
 test "an order right after the button waits for the frame that ends the stopped drink"
