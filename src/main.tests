@@ -1,29 +1,29 @@
 // These tests run the real main on a simulated machine.
 import server/scenarios { CommandResult, run_command, start_command }
 
-fn with_tool(scene: fn()) { scenarios.run(main, autostart: false, scene) }
+pub fn with_tool(scene: fn()) { scenarios.run(main, autostart: false, scene) }
 
 // Runs a command that should succeed, and returns what it prints below the column titles.
-fn rows(arguments: Str) -> Text {
+pub fn rows(arguments: Str) -> Text {
   outcome = run_command(arguments)
   expect outcome.exit_code == 0 and outcome.stderr == ""
   outcome.stdout.lines()[4..].join("\n")
 }
 
 // Runs a command that should be refused, and returns the first line of its message.
-fn complaint(arguments: Str) -> Text {
+pub fn complaint(arguments: Str) -> Text {
   outcome = run_command(arguments)
   expect outcome.exit_code == 2 and outcome.stdout == ""
   outcome.stderr.lines()[0]
 }
 
 // Returns just the notes between the rows.
-fn notes(arguments: Str) -> List<Text> {
+pub fn notes(arguments: Str) -> List<Text> {
   rows(arguments).lines().filter_map(line => line.strip_prefix("      * ").map(text => "{text}"))
 }
 
 // Returns the options that schedule the faults which a table's notes tell of.
-fn noted_faults(table_text: Str) -> Text {
+pub fn noted_faults(table_text: Str) -> Text {
   var options = "", slot = ""
   for line in table_text.lines() {
     match line.words().list() {
@@ -38,123 +38,13 @@ fn noted_faults(table_text: Str) -> Text {
 }
 
 // Returns the panel's frames.
-fn panel_frames(arguments: Str) -> Text {
+pub fn panel_frames(arguments: Str) -> Text {
   var frames = List<Text>()
   for line in rows(arguments).lines() {
     if line.words().list() is [slot, "panel", frame, ..] and slot != "*" { frames.push(frame) }
   }
 
   frames.join(" ")
-}
-
-test "a healthy machine offers every drink" with scenarios {
-  expected = """
-    Each board shows its list, agreeing:disagreeing frames and drinks after the slot.
-    Lists: B boiler, P pump, G grinder, N panel. Drinks: e espresso, t tea, m milk, w water.
-
-    slot  owner    frame  boiler          pump            grinder         panel
-       0  boiler   BPGN   BPGN 1:0 etmw   BPGN 4:0 etmw   BPGN 3:0 etmw   BPGN 2:0 etmw
-       1  pump     BPGN   BPGN 2:0 etmw   BPGN 1:0 etmw   BPGN 4:0 etmw   BPGN 3:0 etmw
-
-    """
-  with_tool(() => {
-    expect run_command("--slots 2") == CommandResult { stdout: expected }
-    expect rows("").lines().size == 20
-  })
-}
-
-test "slot 10000 lines up with the titles and the rows above it" with scenarios {
-  with_tool(() => {
-    lines = run_command("--slots 10001").stdout.lines()
-    expect lines[3].starts_with(" slot  owner    frame  boiler")
-    expect lines[4].starts_with("    0  boiler   BPGN   BPGN")
-    expect lines[10_004].starts_with("10000  boiler   BPGN   BPGN")
-  })
-}
-
-test "a cold machine offers nothing until the panel has joined" with scenarios {
-  expected = """
-       0  boiler   none   ---- 1:0 quiet  restarting      restarting      restarting
-       1  pump     none   ---- 1:0 quiet  ---- 1:0 quiet  restarting      restarting
-       2  grinder  none   ---- 1:0 quiet  ---- 1:0 quiet  ---- 1:0 quiet  restarting
-       3  panel    none   ---- 1:0 quiet  ---- 1:0 quiet  ---- 1:0 quiet  ---- 1:0 quiet
-       4  boiler   B---   B--- 1:0 ----   B--- 2:0 quiet  B--- 2:0 quiet  B--- 2:0 quiet
-          * boiler joins: 1 agreeing, 0 disagreeing
-       5  pump     BP--   BP-- 2:0 ----   BP-- 1:0 ----   BP-- 3:0 quiet  BP-- 3:0 quiet
-          * pump joins: 2 agreeing, 0 disagreeing
-       6  grinder  BPG-   BPG- 3:0 ----   BPG- 2:0 ----   BPG- 1:0 ----   BPG- 4:0 quiet
-          * grinder joins: 3 agreeing, 0 disagreeing
-       7  panel    BPGN   BPGN 4:0 etmw   BPGN 3:0 etmw   BPGN 2:0 etmw   BPGN 1:0 etmw
-          * panel joins: 4 agreeing, 0 disagreeing
-    """
-  with_tool(() => { expect rows("--cold -n 8") == expected })
-}
-
-test "a board that misses a frame goes quiet, listens and rejoins" with scenarios {
-  expected = """
-       0  boiler   BPGN   BPGN 1:0 etmw   BPGN 4:0 etmw   BPGN 3:0 etmw   BPGN 2:0 etmw
-       1  pump     BPGN   BPGN 2:0 etmw   BPGN 1:0 etmw   BPGN 4:0 etmw   BPGN 3:0 etmw
-       2  grinder  BPGN   BPGN 3:0 etmw   BPGN 2:0 etmw   BPGN 1:0 etmw   BPGN 4:0 etmw
-       3  panel    BPGN   BPGN 4:0 etmw   BPGN 3:0 etmw   BPG- 1:0 ----   BPGN 1:0 etmw
-          * grinder misses the frame
-       4  boiler   BPGN   BPGN 1:0 etmw   BPGN 4:0 etmw   -PG- 1:1 ----   BPGN 2:0 etmw
-       5  pump     BPGN   BPGN 2:0 etmw   BPGN 1:0 etmw   --G- 1:2 ----   BPGN 3:0 etmw
-       6  grinder  none   BP-N 2:0 -tmw   BP-N 1:0 -tmw   ---- 1:0 quiet  BP-N 3:0 -tmw
-          * grinder goes quiet: 1 agreeing, 2 disagreeing
-       7  panel    BP-N   BP-N 3:0 -tmw   BP-N 2:0 -tmw   BP-N 2:0 quiet  BP-N 1:0 -tmw
-       8  boiler   BP-N   BP-N 1:0 -tmw   BP-N 3:0 -tmw   BP-N 3:0 quiet  BP-N 2:0 -tmw
-       9  pump     BP-N   BP-N 2:0 -tmw   BP-N 1:0 -tmw   BP-N 4:0 quiet  BP-N 3:0 -tmw
-      10  grinder  BPGN   BPGN 3:0 etmw   BPGN 2:0 etmw   BPGN 1:0 etmw   BPGN 4:0 etmw
-          * grinder joins: 4 agreeing, 0 disagreeing
-    """
-  with_tool(() => { expect rows("--miss grinder@3 -n 11") == expected })
-}
-
-test "a board that's held in reset stays off the lists until it has listened" with scenarios {
-  with_tool(() => {
-    waits = "pump is down for its slot, and waits another round"
-    expect notes("--reset pump@0-9")
-      == ["pump is reset", waits, waits, waits, "pump joins: 4 agreeing, 0 disagreeing"]
-
-    expect rows("--reset pump@0-999").lines().last()
-      == "  19  panel    B-GN   B-GN 3:0 --m-   restarting      B-GN 2:0 --m-   B-GN 1:0 --m-"
-  })
-}
-
-test "a reset that costs a restarting board its slot is noted" with scenarios {
-  with_tool(() => {
-    expect notes("--reset pump@2 --reset pump@5") == [
-      "pump is reset",
-      "pump is down for its slot, and waits another round",
-      "pump joins: 4 agreeing, 0 disagreeing",
-    ]
-  })
-}
-
-test "a listener that misses a frame stays quiet for another round" with scenarios {
-  with_tool(() => {
-    expect notes("--reset boiler@3 --miss boiler@5") == [
-      "boiler is reset",
-      "boiler misses the frame",
-      "boiler stays quiet: 1 agreeing, 2 disagreeing",
-      "boiler joins: 4 agreeing, 0 disagreeing",
-    ]
-  })
-}
-
-test "a deaf board doesn't keep a reset board from rejoining" with scenarios {
-  with_tool(() => {
-    all_notes = notes("-n 40 --miss boiler@0-39 --reset panel@5 --order water@39")
-    expect all_notes.filter(text => text.starts_with("panel"))
-      == ["panel is reset", "panel joins: 3 agreeing, 1 disagreeing", "panel starts water"]
-  })
-}
-
-test "a board can't miss its own frame, or an empty slot" with scenarios {
-  with_tool(() => {
-    expect rows("--miss pump@1") == rows("")
-    expect rows("--cold --miss all@0-3") == rows("--cold")
-  })
 }
 
 test "the panel starts a drink only if its boards are on the list" with scenarios {
@@ -172,17 +62,6 @@ test "the panel starts a drink only if its boards are on the list" with scenario
 
     expect notes("-n 4 --cold --order water@3") == ["panel refuses water: it's off the bus"]
   })
-}
-
-test "a timed drink shows in the frame, and as a capital from the row after its order"
-    with scenarios {
-  expected = """
-       2  grinder  BPGN   BPGN 3:0 etmw   BPGN 2:0 etmw   BPGN 1:0 etmw   BPGN 4:0 etmw
-          * panel starts milk
-       3  panel    BPGN+m BPGN 4:0 etMw   BPGN 3:0 etmw   BPGN 2:0 etmw   BPGN 1:0 etMw
-          * boiler begins milk
-    """
-  with_tool(() => { expect rows("-n 4 --order milk@2+1").contains(expected) })
 }
 
 test "orders in one slot are taken as given, and only a timed one makes the panel busy"
@@ -229,59 +108,6 @@ test "a drink isn't served if a board that has ended it is gone before the panel
   with_tool(() => {
     expect notes("-n 12 --order water@2+1 --reset pump@8")[2..]
       == ["pump ends water", "pump is reset", "panel stops water: missing pump"]
-  })
-}
-
-test "an event that's malformed or would never happen is refused" with scenarios {
-  with_tool(() => {
-    expect complaint("--miss kettle@1").contains("--miss must be boards and slots")
-    expect complaint("--miss pump@20").contains("a --miss is after the last slot")
-    expect complaint("-n 5 --reset pump@5-6").contains("a --reset is after the last slot")
-    expect complaint("--order cocoa@1").contains("--order must be espresso, tea, milk or water")
-    expect complaint("--order tea@5+0").contains("--order must be")
-    expect complaint("--order tea@20+1").contains("an --order is after the last slot")
-    expect complaint("--order tea@20").contains("an --order is after the last slot")
-  })
-}
-
-test "random faults follow the seed, and add to the scheduled ones" with scenarios {
-  with_tool(() => {
-    noisy = "--miss-rate 0.2 --reset-rate 0.05"
-    expect rows("{noisy} --seed 7") == rows("{noisy} --seed 7")
-    expect rows("{noisy} --seed 7") != rows("{noisy} --seed 8")
-    expect rows("--miss-rate 1 --reset pump@2") == rows("--miss all@0-19 --reset pump@2")
-    expect rows("--reset-rate 1") == rows("--reset all@0-19")
-  })
-}
-
-test "the faults in a run's notes are enough to repeat it" (seed: Int, is_cold: Bool)
-    with scenarios {
-  with_tool(() => {
-    start = if is_cold { "-n 60 --cold" } else { "-n 60" }
-    noisy = rows("{start} --miss-rate 0.1 --reset-rate 0.1 --seed {seed}")
-    expect rows(start + noted_faults(noisy)) == noisy
-  })
-}
-
-test "a rate has to be from 0 to 1" with scenarios {
-  with_tool(() => {
-    expect complaint("--miss-rate 1.5").contains("--miss-rate: must be from 0 to 1")
-    expect complaint("--reset-rate -0.1").contains("--reset-rate: must be from 0 to 1")
-    expect complaint("--miss-rate nan").contains("--miss-rate")
-  })
-}
-
-test "a run needs at least one slot" with scenarios {
-  with_tool(() => {
-    expect complaint("--slots 0") == "bus: --slots: must be at least 1 (see --help)"
-  })
-}
-
-test "a reader that goes away ends the tool with 141" with scenarios {
-  with_tool(() => {
-    process = start_command("--slots 100000")
-    process.close_output()
-    expect process.wait_for_exit(1m) == 141
   })
 }
 
@@ -688,16 +514,6 @@ test "a press with no drink does nothing, even to an order in its slot" with sce
   })
 }
 
-test "a press that's malformed or would never happen is refused" with scenarios {
-  with_tool(() => {
-    expect complaint("--slots 10 --order tea@2+3 --stop 10")
-      .contains("a --stop is after the last slot")
-    expect complaint("--stop 4-7").contains("--stop must be one slot")
-    expect complaint("--stop -1").contains("--stop must be one slot")
-    expect complaint("--stop").contains("--stop")
-  })
-}
-
 test "an order right after the button waits for the frame that ends the stopped drink"
     with scenarios {
   with_tool(() => {
@@ -886,42 +702,6 @@ test "a stopped drink that the panel's last frame didn't name holds up no order"
   })
 }
 
-test "options may come in any order, and ranges may overlap or outlast the run" with scenarios {
-  expected = """
-       0  boiler   BPGN   BPGN 1:0 etmw   -PGN 3:0 ---w   BPGN 3:0 etmw   BPGN 2:0 etmw
-          * pump misses the frame
-       1  pump     -PGN   B-GN 1:1 --m-   -PGN 1:0 ---w   B-GN 3:1 --m-   B-GN 2:1 --m-
-          * panel refuses tea: missing pump
-       2  grinder  B-GN   B-GN 2:1 --m-   -P-N 1:1 ---w   B-GN 1:0 --m-   B-GN 3:1 --m-
-       3  panel    B-GN   B-GN 3:1 --m-   -P-- 1:2 ----   restarting      B-GN 1:0 --m-
-          * grinder is reset
-       4  boiler   B-GN   B-GN 1:0 --m-   -P-- 1:3 ----   restarting      B-GN 2:0 --m-
-       5  pump     none   B-GN 1:0 --m-   ---- 1:0 quiet  restarting      B-GN 2:0 --m-
-          * pump goes quiet: 1 agreeing, 3 disagreeing
-       6  grinder  none   B--N 1:0 --m-   ---- 1:0 quiet  restarting      B--N 2:0 --m-
-          * grinder is down for its slot, and waits another round
-       7  panel    B--N   B--N 2:0 --m-   B--N 2:0 quiet  restarting      B--N 1:0 --m-
-       8  boiler   B--N   B--N 1:0 --m-   B--N 3:0 quiet  restarting      B--N 2:0 --m-
-       9  pump     BP-N   BP-N 2:0 -tmw   BP-N 1:0 -tmw   restarting      BP-N 3:0 -tmw
-          * pump joins: 3 agreeing, 0 disagreeing
-      10  grinder  none   BP-N 2:0 -tmw   BP-N 1:0 -tmw   restarting      BP-N 3:0 -tmw
-          * grinder is down for its slot, and waits another round
-      11  panel    BP-N   BP-N 3:0 -tmw   BP-N 2:0 -tmw   restarting      BP-N 1:0 -tmw
-      12  boiler   BP-N   BP-N 1:0 -tmw   BP-N 3:0 -tmw   restarting      BP-N 2:0 -tmw
-          * panel starts water
-          * panel starts milk
-          * panel refuses water: busy with milk
-      13  pump     BP-N   BP-N 2:0 -tmw   BP-N 1:0 -tmw   restarting      BP-N 3:0 -tMw
-
-    Timed orders: 0 served, 0 stopped, 0 refused, 1 unfinished
-    """
-  resets = "--reset grinder@6-9000000000000000000 --reset grinder@3-8 --reset grinder@4"
-  orders = "--order water@12 --order milk@12+1 --order water@12 --order tea@1"
-  with_tool(() => {
-    expect rows("--slots 14 --miss pump@13 --miss pump@0 {resets} {orders}") == expected
-  })
-}
-
 test "the panel says why a drink waits, after the other boards' notes and before its answers"
     with scenarios {
   expected = """
@@ -1034,42 +814,5 @@ test "no wait is noted if the old drink has lost a board" with scenarios {
     """
   with_tool(() => {
     expect rows("--slots 8 --reset pump@5 --order tea@2+5 --order milk@4+1 --stop 4") == expected
-  })
-}
-
-// These are the limits that README.md gives.
-test "boards that heard everything can be the ones that go quiet" with scenarios {
-  with_tool(() => {
-    expect notes("-n 9 --miss pump,grinder@4")[2..] == [
-      "panel goes quiet: 2 agreeing, 2 disagreeing",
-      "boiler goes quiet: 1 agreeing, 2 disagreeing",
-    ]
-
-    two_boards = notes("--reset boiler,grinder@0-19 --miss panel@5")
-    expect two_boards.filter(text => text.contains("quiet"))
-      == ["pump goes quiet: 1 agreeing, 1 disagreeing"]
-  })
-}
-
-test "a drink that was made in full can count as stopped" with scenarios {
-  with_tool(() => {
-    expect notes("-n 11 --order tea@2+1 --miss panel@9")[3..] == [
-      "boiler ends tea",
-      "pump ends tea",
-      "panel misses the frame",
-      "panel stops tea: missing pump",
-    ]
-  })
-}
-
-test "a board can begin a drink while another that it needs has just gone down" with scenarios {
-  with_tool(() => {
-    expect notes("-n 6 --reset pump@2 --order tea@2+3") == [
-      "pump is reset",
-      "panel starts tea",
-      "boiler begins tea",
-      "boiler stops tea: missing pump",
-      "panel stops tea: missing pump",
-    ]
   })
 }
