@@ -1,4 +1,5 @@
-// These tests run the real main on a simulated machine.
+// Helpers that run the real main on a simulated machine. The tests that use them are in command/,
+// in a file for each subject.
 import server/scenarios { CommandResult, run_command, start_command }
 
 pub fn with_tool(scene: fn()) { scenarios.run(main, autostart: false, scene) }
@@ -45,367 +46,4 @@ pub fn panel_frames(arguments: Str) -> Text {
   }
 
   frames.join(" ")
-}
-
-test "the button stops a tea, and the next order is served" with scenarios {
-  expected = """
-       0  boiler   BPGN   BPGN 1:0 etmw   BPGN 4:0 etmw   BPGN 3:0 etmw   BPGN 2:0 etmw
-       1  pump     BPGN   BPGN 2:0 etmw   BPGN 1:0 etmw   BPGN 4:0 etmw   BPGN 3:0 etmw
-       2  grinder  BPGN   BPGN 3:0 etmw   BPGN 2:0 etmw   BPGN 1:0 etmw   BPGN 4:0 etmw
-          * panel starts tea
-       3  panel    BPGN+t BPGN 4:0 eTmw   BPGN 3:0 eTmw   BPGN 2:0 etmw   BPGN 1:0 eTmw
-          * boiler begins tea
-          * pump begins tea
-       4  boiler   BPGN   BPGN 1:0 eTmw   BPGN 4:0 eTmw   BPGN 3:0 etmw   BPGN 2:0 eTmw
-       5  pump     BPGN   BPGN 2:0 eTmw   BPGN 1:0 eTmw   BPGN 4:0 etmw   BPGN 3:0 eTmw
-       6  grinder  BPGN   BPGN 3:0 eTmw   BPGN 2:0 eTmw   BPGN 1:0 etmw   BPGN 4:0 eTmw
-       7  panel    BPGN+t BPGN 4:0 eTmw   BPGN 3:0 eTmw   BPGN 2:0 etmw   BPGN 1:0 eTmw
-       8  boiler   BPGN   BPGN 1:0 eTmw   BPGN 4:0 eTmw   BPGN 3:0 etmw   BPGN 2:0 etmw
-          * panel stops tea: stop button
-       9  pump     BPGN   BPGN 2:0 eTmw   BPGN 1:0 eTmw   BPGN 4:0 etmw   BPGN 3:0 etmw
-      10  grinder  BPGN   BPGN 3:0 eTmw   BPGN 2:0 eTmw   BPGN 1:0 etmw   BPGN 4:0 etmw
-      11  panel    BPGN   BPGN 4:0 etmw   BPGN 3:0 etmw   BPGN 2:0 etmw   BPGN 1:0 etmw
-          * boiler ends tea
-          * pump ends tea
-      12  boiler   BPGN   BPGN 1:0 etmw   BPGN 4:0 etmw   BPGN 3:0 etmw   BPGN 2:0 etmw
-      13  pump     BPGN   BPGN 2:0 etmw   BPGN 1:0 etmw   BPGN 4:0 etmw   BPGN 3:0 etmw
-          * panel starts milk
-      14  grinder  BPGN   BPGN 3:0 etmw   BPGN 2:0 etmw   BPGN 1:0 etmw   BPGN 4:0 etMw
-      15  panel    BPGN+m BPGN 4:0 etMw   BPGN 3:0 etmw   BPGN 2:0 etmw   BPGN 1:0 etMw
-          * boiler begins milk
-      16  boiler   BPGN   BPGN 1:0 etMw   BPGN 4:0 etmw   BPGN 3:0 etmw   BPGN 2:0 etMw
-      17  pump     BPGN   BPGN 2:0 etMw   BPGN 1:0 etmw   BPGN 4:0 etmw   BPGN 3:0 etMw
-      18  grinder  BPGN   BPGN 3:0 etMw   BPGN 2:0 etmw   BPGN 1:0 etmw   BPGN 4:0 etMw
-      19  panel    BPGN   BPGN 4:0 etmw   BPGN 3:0 etmw   BPGN 2:0 etmw   BPGN 1:0 etMw
-          * boiler ends milk
-      20  boiler   BPGN   BPGN 1:0 etmw   BPGN 4:0 etmw   BPGN 3:0 etmw   BPGN 2:0 etMw
-      21  pump     BPGN   BPGN 2:0 etmw   BPGN 1:0 etmw   BPGN 4:0 etmw   BPGN 3:0 etMw
-      22  grinder  BPGN   BPGN 3:0 etmw   BPGN 2:0 etmw   BPGN 1:0 etmw   BPGN 4:0 etmw
-          * panel serves milk
-
-    Timed orders: 1 served, 1 stopped, 0 refused, 0 unfinished
-    """
-  with_tool(() => {
-    expect rows("--slots 23 --order tea@2+5 --order milk@13+1 --stop 8") == expected
-  })
-}
-
-test "a press in the panel's own slot is in that slot's frame, and a second adds nothing"
-    with scenarios {
-  expected = """
-       0  boiler   BPGN   BPGN 1:0 etmw   BPGN 4:0 etmw   BPGN 3:0 etmw   BPGN 2:0 etmw
-       1  pump     BPGN   BPGN 2:0 etmw   BPGN 1:0 etmw   BPGN 4:0 etmw   BPGN 3:0 etmw
-       2  grinder  BPGN   BPGN 3:0 etmw   BPGN 2:0 etmw   BPGN 1:0 etmw   BPGN 4:0 etmw
-          * panel starts espresso
-       3  panel    BPGN+e BPGN 4:0 Etmw   BPGN 3:0 Etmw   BPGN 2:0 Etmw   BPGN 1:0 Etmw
-          * boiler begins espresso
-          * pump begins espresso
-          * grinder begins espresso
-       4  boiler   BPGN   BPGN 1:0 Etmw   BPGN 4:0 Etmw   BPGN 3:0 Etmw   BPGN 2:0 Etmw
-       5  pump     BPGN   BPGN 2:0 Etmw   BPGN 1:0 Etmw   BPGN 4:0 Etmw   BPGN 3:0 Etmw
-       6  grinder  BPGN   BPGN 3:0 Etmw   BPGN 2:0 Etmw   BPGN 1:0 Etmw   BPGN 4:0 Etmw
-       7  panel    BPGN   BPGN 4:0 etmw   BPGN 3:0 etmw   BPGN 2:0 etmw   BPGN 1:0 etmw
-          * boiler ends espresso
-          * pump ends espresso
-          * grinder ends espresso
-          * panel stops espresso: stop button
-       8  boiler   BPGN   BPGN 1:0 etmw   BPGN 4:0 etmw   BPGN 3:0 etmw   BPGN 2:0 etmw
-       9  pump     BPGN   BPGN 2:0 etmw   BPGN 1:0 etmw   BPGN 4:0 etmw   BPGN 3:0 etmw
-      10  grinder  BPGN   BPGN 3:0 etmw   BPGN 2:0 etmw   BPGN 1:0 etmw   BPGN 4:0 etmw
-      11  panel    BPGN   BPGN 4:0 etmw   BPGN 3:0 etmw   BPGN 2:0 etmw   BPGN 1:0 etmw
-
-    Timed orders: 0 served, 1 stopped, 0 refused, 0 unfinished
-    """
-  with_tool(() => {
-    expect rows("--slots 12 --order espresso@2+3 --stop 7 --stop 7") == expected
-  })
-}
-
-test "nobody begins a drink that's stopped before a frame names it" with scenarios {
-  expected = """
-       0  boiler   BPGN   BPGN 1:0 etmw   BPGN 4:0 etmw   BPGN 3:0 etmw   BPGN 2:0 etmw
-       1  pump     BPGN   BPGN 2:0 etmw   BPGN 1:0 etmw   BPGN 4:0 etmw   BPGN 3:0 etmw
-       2  grinder  BPGN   BPGN 3:0 etmw   BPGN 2:0 etmw   BPGN 1:0 etmw   BPGN 4:0 etmw
-       3  panel    BPGN   BPGN 4:0 etmw   BPGN 3:0 etmw   BPGN 2:0 etmw   BPGN 1:0 etmw
-       4  boiler   BPGN   BPGN 1:0 etmw   BPGN 4:0 etmw   BPGN 3:0 etmw   BPGN 2:0 etmw
-          * panel starts water
-       5  pump     BPGN   BPGN 2:0 etmw   BPGN 1:0 etmw   BPGN 4:0 etmw   BPGN 3:0 etmW
-       6  grinder  BPGN   BPGN 3:0 etmw   BPGN 2:0 etmw   BPGN 1:0 etmw   BPGN 4:0 etmw
-          * panel stops water: stop button
-       7  panel    BPGN   BPGN 4:0 etmw   BPGN 3:0 etmw   BPGN 2:0 etmw   BPGN 1:0 etmw
-       8  boiler   BPGN   BPGN 1:0 etmw   BPGN 4:0 etmw   BPGN 3:0 etmw   BPGN 2:0 etmw
-
-    Timed orders: 0 served, 1 stopped, 0 refused, 0 unfinished
-    """
-  with_tool(() => {
-    expect rows("--slots 9 --order water@4+2 --stop 6") == expected
-  })
-}
-
-test "the button stops a drink in the slot that would have served it" with scenarios {
-  expected = """
-       0  boiler   BPGN   BPGN 1:0 etmw   BPGN 4:0 etmw   BPGN 3:0 etmw   BPGN 2:0 etmw
-       1  pump     BPGN   BPGN 2:0 etmw   BPGN 1:0 etmw   BPGN 4:0 etmw   BPGN 3:0 etmw
-       2  grinder  BPGN   BPGN 3:0 etmw   BPGN 2:0 etmw   BPGN 1:0 etmw   BPGN 4:0 etmw
-          * panel starts milk
-       3  panel    BPGN+m BPGN 4:0 etMw   BPGN 3:0 etmw   BPGN 2:0 etmw   BPGN 1:0 etMw
-          * boiler begins milk
-       4  boiler   BPGN   BPGN 1:0 etMw   BPGN 4:0 etmw   BPGN 3:0 etmw   BPGN 2:0 etMw
-       5  pump     BPGN   BPGN 2:0 etMw   BPGN 1:0 etmw   BPGN 4:0 etmw   BPGN 3:0 etMw
-       6  grinder  BPGN   BPGN 3:0 etMw   BPGN 2:0 etmw   BPGN 1:0 etmw   BPGN 4:0 etMw
-       7  panel    BPGN   BPGN 4:0 etmw   BPGN 3:0 etmw   BPGN 2:0 etmw   BPGN 1:0 etMw
-          * boiler ends milk
-       8  boiler   BPGN   BPGN 1:0 etmw   BPGN 4:0 etmw   BPGN 3:0 etmw   BPGN 2:0 etMw
-       9  pump     BPGN   BPGN 2:0 etmw   BPGN 1:0 etmw   BPGN 4:0 etmw   BPGN 3:0 etMw
-      10  grinder  BPGN   BPGN 3:0 etmw   BPGN 2:0 etmw   BPGN 1:0 etmw   BPGN 4:0 etmw
-          * panel stops milk: stop button
-      11  panel    BPGN   BPGN 4:0 etmw   BPGN 3:0 etmw   BPGN 2:0 etmw   BPGN 1:0 etmw
-
-    Timed orders: 0 served, 1 stopped, 0 refused, 0 unfinished
-    """
-  with_tool(() => {
-    expect rows("--slots 12 --order milk@2+1 --stop 10") == expected
-  })
-}
-
-test "a missing board comes before the button as the reason for a stop" with scenarios {
-  expected = """
-       0  boiler   BPGN   BPGN 1:0 etmw   BPGN 4:0 etmw   BPGN 3:0 etmw   BPGN 2:0 etmw
-       1  pump     BPGN   BPGN 2:0 etmw   BPGN 1:0 etmw   BPGN 4:0 etmw   BPGN 3:0 etmw
-       2  grinder  BPGN   BPGN 3:0 etmw   BPGN 2:0 etmw   BPGN 1:0 etmw   BPGN 4:0 etmw
-          * panel starts tea
-       3  panel    BPGN+t BPGN 4:0 eTmw   BPGN 3:0 eTmw   BPGN 2:0 etmw   BPGN 1:0 eTmw
-          * boiler begins tea
-          * pump begins tea
-       4  boiler   BPGN   BPGN 1:0 eTmw   restarting      BPGN 3:0 etmw   BPGN 2:0 eTmw
-          * pump is reset
-          * pump stops tea: it's off the bus
-       5  pump     none   B-GN 1:0 --m-   ---- 1:0 quiet  B-GN 3:0 --m-   B-GN 2:0 --m-
-          * boiler stops tea: missing pump
-          * panel stops tea: missing pump
-       6  grinder  B-GN   B-GN 2:0 --m-   B-GN 2:0 quiet  B-GN 1:0 --m-   B-GN 3:0 --m-
-       7  panel    B-GN   B-GN 3:0 --m-   B-GN 3:0 quiet  B-GN 2:0 --m-   B-GN 1:0 --m-
-       8  boiler   B-GN   B-GN 1:0 --m-   B-GN 4:0 quiet  B-GN 3:0 --m-   B-GN 2:0 --m-
-
-    Timed orders: 0 served, 1 stopped, 0 refused, 0 unfinished
-    """
-  with_tool(() => {
-    expect rows("--slots 9 --reset pump@4 --order tea@2+3 --stop 5") == expected
-  })
-}
-
-test "a board that misses the frame after a press stops for want of the panel" with scenarios {
-  expected = """
-       0  boiler   BPGN   BPGN 1:0 etmw   BPGN 4:0 etmw   BPGN 3:0 etmw   BPGN 2:0 etmw
-       1  pump     BPGN   BPGN 2:0 etmw   BPGN 1:0 etmw   BPGN 4:0 etmw   BPGN 3:0 etmw
-       2  grinder  BPGN   BPGN 3:0 etmw   BPGN 2:0 etmw   BPGN 1:0 etmw   BPGN 4:0 etmw
-          * panel starts tea
-       3  panel    BPGN+t BPGN 4:0 eTmw   BPGN 3:0 eTmw   BPGN 2:0 etmw   BPGN 1:0 eTmw
-          * boiler begins tea
-          * pump begins tea
-       4  boiler   BPGN   BPGN 1:0 eTmw   BPGN 4:0 eTmw   BPGN 3:0 etmw   BPGN 2:0 etmw
-          * panel stops tea: stop button
-       5  pump     BPGN   BPGN 2:0 eTmw   BPGN 1:0 eTmw   BPGN 4:0 etmw   BPGN 3:0 etmw
-       6  grinder  BPGN   BPGN 3:0 eTmw   BPGN 2:0 eTmw   BPGN 1:0 etmw   BPGN 4:0 etmw
-       7  panel    BPGN   BPG- 3:0 ----   BPGN 3:0 etmw   BPGN 2:0 etmw   BPGN 1:0 etmw
-          * boiler misses the frame
-          * boiler stops tea: missing panel
-          * pump ends tea
-       8  boiler   BPG-   BPG- 1:0 ----   -PGN 3:1 ---w   -PGN 2:1 ---w   -PGN 1:1 ---w
-       9  pump     -PGN   B-G- 1:1 ----   -PGN 1:0 ---w   -PGN 3:1 ---w   -PGN 2:1 ---w
-      10  grinder  -PGN   B--- 1:2 ----   -PGN 2:0 ---w   -PGN 1:0 ---w   -PGN 3:1 ---w
-      11  panel    -PGN   B--- 1:3 ----   -PGN 3:0 ---w   -PGN 2:0 ---w   -PGN 1:0 ---w
-
-    Timed orders: 0 served, 1 stopped, 0 refused, 0 unfinished
-    """
-  with_tool(() => {
-    expect rows("--slots 12 --miss boiler@7 --order tea@2+3 --stop 4") == expected
-  })
-}
-
-test "a press with no drink does nothing, even to an order in its slot" with scenarios {
-  expected = """
-       0  boiler   BPGN   BPGN 1:0 etmw   BPGN 4:0 etmw   BPGN 3:0 etmw   BPGN 2:0 etmw
-       1  pump     BPGN   BPGN 2:0 etmw   BPGN 1:0 etmw   BPGN 4:0 etmw   BPGN 3:0 etmw
-       2  grinder  BPGN   BPGN 3:0 etmw   BPGN 2:0 etmw   BPGN 1:0 etmw   BPGN 4:0 etmw
-          * panel starts water
-       3  panel    BPGN+w BPGN 4:0 etmw   BPGN 3:0 etmW   BPGN 2:0 etmw   BPGN 1:0 etmW
-          * pump begins water
-       4  boiler   BPGN   BPGN 1:0 etmw   BPGN 4:0 etmW   BPGN 3:0 etmw   BPGN 2:0 etmW
-       5  pump     BPGN   BPGN 2:0 etmw   BPGN 1:0 etmW   BPGN 4:0 etmw   BPGN 3:0 etmW
-       6  grinder  BPGN   BPGN 3:0 etmw   BPGN 2:0 etmW   BPGN 1:0 etmw   BPGN 4:0 etmW
-       7  panel    BPGN   BPGN 4:0 etmw   BPGN 3:0 etmw   BPGN 2:0 etmw   BPGN 1:0 etmW
-          * pump ends water
-       8  boiler   BPGN   BPGN 1:0 etmw   BPGN 4:0 etmw   BPGN 3:0 etmw   BPGN 2:0 etmW
-       9  pump     BPGN   BPGN 2:0 etmw   BPGN 1:0 etmw   BPGN 4:0 etmw   BPGN 3:0 etmW
-      10  grinder  BPGN   BPGN 3:0 etmw   BPGN 2:0 etmw   BPGN 1:0 etmw   BPGN 4:0 etmw
-          * panel serves water
-      11  panel    BPGN   BPGN 4:0 etmw   BPGN 3:0 etmw   BPGN 2:0 etmw   BPGN 1:0 etmw
-
-    Timed orders: 1 served, 0 stopped, 0 refused, 0 unfinished
-    """
-  with_tool(() => {
-    expect rows("--slots 12 --order water@2+1 --stop 0 --stop 2 --stop 11") == expected
-  })
-}
-
-test "an order right after the button waits for the frame that ends the stopped drink"
-    with scenarios {
-  with_tool(() => {
-    arguments = "-n 23 --order tea@2+5 --stop 8 --order tea@{each(8, 9, 10)}+1"
-    expect panel_frames(arguments) == "BPGN+t BPGN+t BPGN BPGN+t BPGN"
-    expect notes(arguments)[3..] == [
-      "panel stops tea: stop button",
-      "panel starts tea",
-      "boiler ends tea",
-      "pump ends tea",
-      "panel delays tea: ending tea first",
-      "boiler begins tea",
-      "pump begins tea",
-      "boiler ends tea",
-      "pump ends tea",
-      "panel serves tea",
-    ]
-  })
-}
-
-test "that frame is still sent if the button or a fault stops the order that was waiting for it"
-    with scenarios {
-  with_tool(() => {
-    orders = "-n 16 --order tea@2+5 --stop 4 --order espresso@4+1 --order milk@6+1"
-    expect panel_frames("{orders} --stop 5") == "BPGN+t BPGN BPGN+m BPGN"
-    expect panel_frames("{orders} --reset grinder@5-15") == "BPGN+t BP-N BP-N+m BP-N"
-  })
-}
-
-test "an order after the button doesn't wait if no board needs that frame" with scenarios {
-  with_tool(() => {
-    // The tea was never named, has just been ended, was already over, or has lost its pump.
-    expect panel_frames("-n 8 --order tea@0+5 --stop 1 --order milk@1+1") == "BPGN+m BPGN"
-    expect panel_frames("-n 12 --order tea@0+5 --stop 7 --order milk@7+1") == "BPGN+t BPGN BPGN+m"
-    expect panel_frames("-n 12 --order tea@0+1 --stop 8 --order milk@8+1") == "BPGN+t BPGN BPGN+m"
-    expect panel_frames("-n 8 --order tea@0+5 --stop 4 --order milk@4+1 --reset pump@5")
-      == "BPGN+t B-GN+m"
-  })
-}
-
-test "presses change nothing in a run without a timed order" with scenarios {
-  with_tool(() => {
-    expect rows("--order tea@2 --stop 2 --stop 3") == rows("--order tea@2")
-  })
-}
-
-test "the panel says why a drink waits, after the other boards' notes and before its answers"
-    with scenarios {
-  expected = """
-       0  boiler   BPGN   BPGN 1:0 etmw   BPGN 4:0 etmw   BPGN 3:0 etmw   BPGN 2:0 etmw
-       1  pump     BPGN   BPGN 2:0 etmw   BPGN 1:0 etmw   BPGN 4:0 etmw   BPGN 3:0 etmw
-       2  grinder  BPGN   BPGN 3:0 etmw   BPGN 2:0 etmw   BPGN 1:0 etmw   BPGN 4:0 etmw
-          * panel starts tea
-       3  panel    BPGN+t BPGN 4:0 eTmw   BPGN 3:0 eTmw   BPGN 2:0 etmw   BPGN 1:0 eTmw
-          * boiler begins tea
-          * pump begins tea
-       4  boiler   BPGN   BPGN 1:0 eTmw   BPGN 4:0 eTmw   BPGN 3:0 etmw   BPGN 2:0 eTmw
-       5  pump     BPGN   BPGN 2:0 eTmw   BPGN 1:0 eTmw   BPGN 4:0 etmw   BPGN 3:0 eTmw
-       6  grinder  BPGN   BPGN 3:0 eTmw   BPGN 2:0 eTmw   BPGN 1:0 etmw   BPGN 4:0 eTmw
-       7  panel    BPGN+t BPGN 4:0 eTmw   BPGN 3:0 eTmw   BPGN 2:0 etmw   BPGN 1:0 eTmw
-       8  boiler   BPGN   BPGN 1:0 eTmw   BPGN 4:0 eTmw   BPGN 3:0 etmw   BPGN 2:0 etmw
-          * panel stops tea: stop button
-          * panel starts milk
-       9  pump     BPGN   BPGN 2:0 eTmw   BPGN 1:0 eTmw   BPGN 4:0 etmw   BPGN 3:0 etMw
-      10  grinder  BPGN   BPGN 3:0 eTmw   BPGN 2:0 eTmw   BPGN 1:0 etmw   BPGN 4:0 etMw
-      11  panel    BPGN   BPGN 4:0 etmw   BPGN 3:0 etmw   BPGN 2:0 etmw   BPGN 1:0 etMw
-          * boiler ends tea
-          * pump ends tea
-          * panel delays milk: ending tea first
-          * panel refuses water: busy with milk
-      12  boiler   BPGN   BPGN 1:0 etmw   BPGN 4:0 etmw   BPGN 3:0 etmw   BPGN 2:0 etMw
-      13  pump     BPGN   BPGN 2:0 etmw   BPGN 1:0 etmw   BPGN 4:0 etmw   BPGN 3:0 etMw
-      14  grinder  BPGN   BPGN 3:0 etmw   BPGN 2:0 etmw   BPGN 1:0 etmw   BPGN 4:0 etMw
-      15  panel    BPGN+m BPGN 4:0 etMw   BPGN 3:0 etmw   BPGN 2:0 etmw   BPGN 1:0 etMw
-          * boiler begins milk
-      16  boiler   BPGN   BPGN 1:0 etMw   BPGN 4:0 etmw   BPGN 3:0 etmw   BPGN 2:0 etMw
-      17  pump     BPGN   BPGN 2:0 etMw   BPGN 1:0 etmw   BPGN 4:0 etmw   BPGN 3:0 etMw
-      18  grinder  BPGN   BPGN 3:0 etMw   BPGN 2:0 etmw   BPGN 1:0 etmw   BPGN 4:0 etMw
-      19  panel    BPGN   BPGN 4:0 etmw   BPGN 3:0 etmw   BPGN 2:0 etmw   BPGN 1:0 etMw
-          * boiler ends milk
-      20  boiler   BPGN   BPGN 1:0 etmw   BPGN 4:0 etmw   BPGN 3:0 etmw   BPGN 2:0 etMw
-      21  pump     BPGN   BPGN 2:0 etmw   BPGN 1:0 etmw   BPGN 4:0 etmw   BPGN 3:0 etMw
-      22  grinder  BPGN   BPGN 3:0 etmw   BPGN 2:0 etmw   BPGN 1:0 etmw   BPGN 4:0 etmw
-          * panel serves milk
-
-    Timed orders: 1 served, 1 stopped, 0 refused, 0 unfinished
-    """
-  orders = "--order tea@2+5 --order milk@8+1 --order water@11"
-  with_tool(() => { expect rows("--slots 23 {orders} --stop 8") == expected })
-}
-
-test "a wait is noted for drinks of one kind, and not for one that's stopped in that slot"
-    with scenarios {
-  expected = """
-       0  boiler   BPGN   BPGN 1:0 etmw   BPGN 4:0 etmw   BPGN 3:0 etmw   BPGN 2:0 etmw
-       1  pump     BPGN   BPGN 2:0 etmw   BPGN 1:0 etmw   BPGN 4:0 etmw   BPGN 3:0 etmw
-       2  grinder  BPGN   BPGN 3:0 etmw   BPGN 2:0 etmw   BPGN 1:0 etmw   BPGN 4:0 etmw
-          * panel starts tea
-       3  panel    BPGN+t BPGN 4:0 eTmw   BPGN 3:0 eTmw   BPGN 2:0 etmw   BPGN 1:0 eTmw
-          * boiler begins tea
-          * pump begins tea
-       4  boiler   BPGN   BPGN 1:0 eTmw   BPGN 4:0 eTmw   BPGN 3:0 etmw   BPGN 2:0 etmw
-          * panel stops tea: stop button
-          * panel starts tea
-       5  pump     BPGN   BPGN 2:0 eTmw   BPGN 1:0 eTmw   BPGN 4:0 etmw   BPGN 3:0 eTmw
-       6  grinder  BPGN   BPGN 3:0 eTmw   BPGN 2:0 eTmw   BPGN 1:0 etmw   BPGN 4:0 eTmw
-       7  panel    BPGN   BPGN 4:0 etmw   BPGN 3:0 etmw   BPGN 2:0 etmw   BPGN 1:0 eTmw
-          * boiler ends tea
-          * pump ends tea
-          * panel delays tea: ending tea first
-       8  boiler   BPGN   BPGN 1:0 etmw   BPGN 4:0 etmw   BPGN 3:0 etmw   BPGN 2:0 eTmw
-       9  pump     BPGN   BPGN 2:0 etmw   BPGN 1:0 etmw   BPGN 4:0 etmw   BPGN 3:0 eTmw
-      10  grinder  BPGN   BPGN 3:0 etmw   BPGN 2:0 etmw   BPGN 1:0 etmw   BPGN 4:0 eTmw
-      11  panel    BPGN+t BPGN 4:0 eTmw   BPGN 3:0 eTmw   BPGN 2:0 etmw   BPGN 1:0 eTmw
-          * boiler begins tea
-          * pump begins tea
-      12  boiler   BPGN   BPGN 1:0 eTmw   BPGN 4:0 eTmw   BPGN 3:0 etmw   BPGN 2:0 etmw
-          * panel stops tea: stop button
-          * panel starts milk
-      13  pump     BPGN   BPGN 2:0 eTmw   BPGN 1:0 eTmw   BPGN 4:0 etmw   BPGN 3:0 etMw
-      14  grinder  BPGN   BPGN 3:0 eTmw   BPGN 2:0 eTmw   BPGN 1:0 etmw   BPGN 4:0 etMw
-      15  panel    BPGN   BPGN 4:0 etmw   BPGN 3:0 etmw   BPGN 2:0 etmw   BPGN 1:0 etmw
-          * boiler ends tea
-          * pump ends tea
-          * panel stops milk: stop button
-
-    Timed orders: 0 served, 3 stopped, 0 refused, 0 unfinished
-    """
-  orders = "--order tea@2+5 --order tea@4+2 --order milk@12+1"
-  with_tool(() => {
-    expect rows("--slots 16 {orders} --stop 4 --stop 12 --stop 15") == expected
-  })
-}
-
-test "no wait is noted if the old drink has lost a board" with scenarios {
-  expected = """
-       0  boiler   BPGN   BPGN 1:0 etmw   BPGN 4:0 etmw   BPGN 3:0 etmw   BPGN 2:0 etmw
-       1  pump     BPGN   BPGN 2:0 etmw   BPGN 1:0 etmw   BPGN 4:0 etmw   BPGN 3:0 etmw
-       2  grinder  BPGN   BPGN 3:0 etmw   BPGN 2:0 etmw   BPGN 1:0 etmw   BPGN 4:0 etmw
-          * panel starts tea
-       3  panel    BPGN+t BPGN 4:0 eTmw   BPGN 3:0 eTmw   BPGN 2:0 etmw   BPGN 1:0 eTmw
-          * boiler begins tea
-          * pump begins tea
-       4  boiler   BPGN   BPGN 1:0 eTmw   BPGN 4:0 eTmw   BPGN 3:0 etmw   BPGN 2:0 etmw
-          * panel stops tea: stop button
-          * panel starts milk
-       5  pump     none   B-GN 1:0 --m-   restarting      B-GN 3:0 --m-   B-GN 2:0 --M-
-          * pump is reset
-          * boiler stops tea: missing pump
-          * pump stops tea: it's off the bus
-       6  grinder  B-GN   B-GN 2:0 --m-   restarting      B-GN 1:0 --m-   B-GN 3:0 --M-
-       7  panel    B-GN+m B-GN 3:0 --M-   restarting      B-GN 2:0 --m-   B-GN 1:0 --M-
-          * boiler begins milk
-
-    Timed orders: 0 served, 1 stopped, 0 refused, 1 unfinished
-    """
-  with_tool(() => {
-    expect rows("--slots 8 --reset pump@5 --order tea@2+5 --order milk@4+1 --stop 4") == expected
-  })
 }
