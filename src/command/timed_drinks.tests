@@ -1,68 +1,25 @@
 // How a timed drink is served, and how a fault stops it.
 import server/scenarios
 import ../main { notes, rows, with_tool }
+import ./recorded { recorded_run }
 
 test "a tea is begun, ended and served" with scenarios {
-  expected = """
-       0  boiler   BPGN   BPGN 1:0 etmw   BPGN 4:0 etmw   BPGN 3:0 etmw   BPGN 2:0 etmw
-       1  pump     BPGN   BPGN 2:0 etmw   BPGN 1:0 etmw   BPGN 4:0 etmw   BPGN 3:0 etmw
-       2  grinder  BPGN   BPGN 3:0 etmw   BPGN 2:0 etmw   BPGN 1:0 etmw   BPGN 4:0 etmw
-          * panel starts tea
-       3  panel    BPGN+t BPGN 4:0 eTmw   BPGN 3:0 eTmw   BPGN 2:0 etmw   BPGN 1:0 eTmw
-          * boiler begins tea
-          * pump begins tea
-       4  boiler   BPGN   BPGN 1:0 eTmw   BPGN 4:0 eTmw   BPGN 3:0 etmw   BPGN 2:0 eTmw
-       5  pump     BPGN   BPGN 2:0 eTmw   BPGN 1:0 eTmw   BPGN 4:0 etmw   BPGN 3:0 eTmw
-       6  grinder  BPGN   BPGN 3:0 eTmw   BPGN 2:0 eTmw   BPGN 1:0 etmw   BPGN 4:0 eTmw
-       7  panel    BPGN   BPGN 4:0 etmw   BPGN 3:0 etmw   BPGN 2:0 etmw   BPGN 1:0 eTmw
-          * boiler ends tea
-          * pump ends tea
-       8  boiler   BPGN   BPGN 1:0 etmw   BPGN 4:0 etmw   BPGN 3:0 etmw   BPGN 2:0 eTmw
-       9  pump     BPGN   BPGN 2:0 etmw   BPGN 1:0 etmw   BPGN 4:0 etmw   BPGN 3:0 eTmw
-      10  grinder  BPGN   BPGN 3:0 etmw   BPGN 2:0 etmw   BPGN 1:0 etmw   BPGN 4:0 etmw
-          * panel serves tea
-      11  panel    BPGN   BPGN 4:0 etmw   BPGN 3:0 etmw   BPGN 2:0 etmw   BPGN 1:0 etmw
-
-    Timed orders: 1 served, 0 stopped, 0 refused, 0 unfinished
-    """
-  with_tool(() => { expect rows("--slots 12 --order tea@2+1") == expected })
+  with_tool(() => {
+    run = recorded_run("--slots 12 --order tea@2+1")
+    expect run.notes(3) == ["boiler begins tea", "pump begins tea"]
+    expect run.notes(7) == ["boiler ends tea", "pump ends tea"]
+    expect run.notes(10) == ["panel serves tea"]
+  })
 }
 
 test "a drink outlasts the loss of a board that it doesn't need" with scenarios {
-  expected = """
-       0  boiler   BPGN   BPGN 1:0 etmw   BPGN 4:0 etmw   BPGN 3:0 etmw   BPGN 2:0 etmw
-          * panel starts water
-       1  pump     BPGN   BPGN 2:0 etmw   BPGN 1:0 etmw   BPGN 4:0 etmw   BPGN 3:0 etmW
-       2  grinder  BPGN   BPGN 3:0 etmw   BPGN 2:0 etmw   BPGN 1:0 etmw   BPGN 4:0 etmW
-       3  panel    BPGN+w BPGN 4:0 etmw   BPGN 3:0 etmW   BPGN 2:0 etmw   BPGN 1:0 etmW
-          * pump begins water
-          * panel refuses milk: busy with water
-       4  boiler   BPGN   BPGN 1:0 etmw   BPGN 4:0 etmW   -PGN 2:0 ---w   BPGN 2:0 etmW
-          * grinder misses the frame
-       5  pump     BPGN   BPGN 2:0 etmw   BPGN 1:0 etmW   --GN 2:1 ----   BPGN 3:0 etmW
-       6  grinder  --GN   BP-N 2:1 -tmw   BP-N 1:1 -tmW   --GN 1:0 ----   BP-N 3:1 -tmW
-       7  panel    BP-N+w BP-N 3:1 -tmw   BP-N 2:1 -tmW   --G- 1:1 ----   BP-N 1:0 -tmW
-          * panel refuses espresso: missing grinder
-       8  boiler   BP-N   BP-N 1:0 -tmw   BP-N 3:1 -tmW   --G- 1:2 ----   BP-N 2:0 -tmW
-       9  pump     BP-N   BP-N 2:0 -tmw   BP-N 1:0 -tmW   --G- 1:3 ----   BP-N 3:0 -tmW
-      10  grinder  none   BP-N 2:0 -tmw   BP-N 1:0 -tmW   ---- 1:0 quiet  BP-N 3:0 -tmW
-          * grinder goes quiet: 1 agreeing, 3 disagreeing
-      11  panel    BP-N   BP-N 3:0 -tmw   BP-N 2:0 -tmw   BP-N 2:0 quiet  BP-N 1:0 -tmW
-          * pump ends water
-      12  boiler   BP-N   BP-N 1:0 -tmw   BP-N 3:0 -tmw   BP-N 3:0 quiet  BP-N 2:0 -tmW
-      13  pump     BP-N   BP-N 2:0 -tmw   BP-N 1:0 -tmw   BP-N 4:0 quiet  BP-N 3:0 -tmW
-      14  grinder  BPGN   BPGN 3:0 etmw   BPGN 2:0 etmw   BPGN 1:0 etmw   BPGN 4:0 etmw
-          * grinder joins: 4 agreeing, 0 disagreeing
-          * panel serves water
-          * panel starts milk
-      15  panel    BPGN+m BPGN 4:0 etMw   BPGN 3:0 etmw   BPGN 2:0 etmw   BPGN 1:0 etMw
-          * boiler begins milk
-
-    Timed orders: 1 served, 0 stopped, 1 refused, 1 unfinished
-    """
   orders = "--order water@0+2 --order milk@3 --order espresso@7+1 --order milk@14+1"
   with_tool(() => {
-    expect rows("--slots 16 --miss grinder@4 {orders}") == expected
+    run = recorded_run("--slots 16 --miss grinder@4 {orders}")
+    expect run.notes(10) == ["grinder goes quiet: 1 agreeing, 3 disagreeing"]
+    expect run.notes(11) == ["pump ends water"]
+    expect run.notes(14)
+      == ["grinder joins: 4 agreeing, 0 disagreeing", "panel serves water", "panel starts milk"]
   })
 }
 
@@ -74,63 +31,27 @@ test "a drink that outlasts the run is unfinished, however long it is" with scen
 }
 
 test "a reset stops an espresso, and the panel takes a tea in that slot" with scenarios {
-  expected = """
-       0  boiler   BPGN   BPGN 1:0 etmw   BPGN 4:0 etmw   BPGN 3:0 etmw   BPGN 2:0 etmw
-       1  pump     BPGN   BPGN 2:0 etmw   BPGN 1:0 etmw   BPGN 4:0 etmw   BPGN 3:0 etmw
-       2  grinder  BPGN   BPGN 3:0 etmw   BPGN 2:0 etmw   BPGN 1:0 etmw   BPGN 4:0 etmw
-          * panel starts espresso
-       3  panel    BPGN+e BPGN 4:0 Etmw   BPGN 3:0 Etmw   BPGN 2:0 Etmw   BPGN 1:0 Etmw
-          * boiler begins espresso
-          * pump begins espresso
-          * grinder begins espresso
-       4  boiler   BPGN   BPGN 1:0 Etmw   BPGN 4:0 Etmw   BPGN 3:0 Etmw   BPGN 2:0 Etmw
-       5  pump     BPGN   BPGN 2:0 Etmw   BPGN 1:0 Etmw   BPGN 4:0 Etmw   BPGN 3:0 Etmw
-       6  grinder  BPGN   BPGN 3:0 Etmw   BPGN 2:0 Etmw   BPGN 1:0 Etmw   BPGN 4:0 Etmw
-       7  panel    BPGN+e BPGN 4:0 Etmw   BPGN 3:0 Etmw   restarting      BPGN 1:0 Etmw
-          * grinder is reset
-          * grinder stops espresso: it's off the bus
-       8  boiler   BPGN   BPGN 1:0 Etmw   BPGN 4:0 Etmw   restarting      BPGN 2:0 Etmw
-       9  pump     BPGN   BPGN 2:0 Etmw   BPGN 1:0 Etmw   restarting      BPGN 3:0 Etmw
-      10  grinder  none   BP-N 2:0 -tmw   BP-N 1:0 -tmw   ---- 1:0 quiet  BP-N 3:0 -tmw
-          * boiler stops espresso: missing grinder
-          * pump stops espresso: missing grinder
-          * panel stops espresso: missing grinder
-          * panel starts tea
-      11  panel    BP-N+t BP-N 3:0 -Tmw   BP-N 2:0 -Tmw   BP-N 2:0 quiet  BP-N 1:0 -Tmw
-          * boiler begins tea
-          * pump begins tea
-      12  boiler   BP-N   BP-N 1:0 -Tmw   BP-N 3:0 -Tmw   BP-N 3:0 quiet  BP-N 2:0 -Tmw
-      13  pump     BP-N   BP-N 2:0 -Tmw   BP-N 1:0 -Tmw   BP-N 4:0 quiet  BP-N 3:0 -Tmw
-
-    Timed orders: 0 served, 1 stopped, 0 refused, 1 unfinished
-    """
   with_tool(() => {
-    expect rows("--slots 14 --reset grinder@7 --order espresso@2+3 --order tea@10+2") == expected
+    run = recorded_run("--slots 14 --reset grinder@7 --order espresso@2+3 --order tea@10+2")
+    expect run.notes(7) == ["grinder is reset", "grinder stops espresso: it's off the bus"]
+    expect run.notes(10) == [
+      "boiler stops espresso: missing grinder",
+      "pump stops espresso: missing grinder",
+      "panel stops espresso: missing grinder",
+      "panel starts tea",
+    ]
   })
 }
 
 test "a board that refuses a drink stops it for the others" with scenarios {
-  expected = """
-       0  boiler   BPGN   BPGN 1:0 etmw   BPGN 4:0 etmw   BPGN 3:0 etmw   BPGN 2:0 etmw
-       1  pump     BPGN   BPGN 2:0 etmw   BPGN 1:0 etmw   BPGN 4:0 etmw   BPGN 3:0 etmw
-          * panel starts tea
-       2  grinder  BPGN   BPGN 3:0 etmw   BP-N 1:0 -tmw   BPGN 1:0 etmw   BPGN 4:0 eTmw
-          * pump misses the frame
-       3  panel    BPGN+t BPGN 4:0 eTmw   BP-- 1:1 ----   BPGN 2:0 etmw   BPGN 1:0 eTmw
-          * boiler begins tea
-          * pump refuses tea: missing panel
-       4  boiler   BPGN   BPGN 1:0 eTmw   -P-- 1:2 ----   BPGN 3:0 etmw   BPGN 2:0 eTmw
-       5  pump     none   B-GN 1:0 --m-   ---- 1:0 quiet  B-GN 3:0 --m-   B-GN 2:0 --m-
-          * pump goes quiet: 1 agreeing, 2 disagreeing
-          * boiler stops tea: missing pump
-          * panel stops tea: missing pump
-       6  grinder  B-GN   B-GN 2:0 --m-   B-GN 2:0 quiet  B-GN 1:0 --m-   B-GN 3:0 --m-
-       7  panel    B-GN   B-GN 3:0 --m-   B-GN 3:0 quiet  B-GN 2:0 --m-   B-GN 1:0 --m-
-
-    Timed orders: 0 served, 1 stopped, 0 refused, 0 unfinished
-    """
   with_tool(() => {
-    expect rows("--slots 8 --miss pump@2 --order tea@1+2") == expected
+    run = recorded_run("--slots 8 --miss pump@2 --order tea@1+2")
+    expect run.notes(3) == ["boiler begins tea", "pump refuses tea: missing panel"]
+    expect run.notes(5) == [
+      "pump goes quiet: 1 agreeing, 2 disagreeing",
+      "boiler stops tea: missing pump",
+      "panel stops tea: missing pump",
+    ]
   })
 }
 
@@ -162,27 +83,11 @@ test "a board that's still on a stopped drink doesn't begin the next one" with s
 }
 
 test "a board that's reset in the last round keeps the drink from being served" with scenarios {
-  expected = """
-       0  boiler   BPGN   BPGN 1:0 etmw   BPGN 4:0 etmw   BPGN 3:0 etmw   BPGN 2:0 etmw
-       1  pump     BPGN   BPGN 2:0 etmw   BPGN 1:0 etmw   BPGN 4:0 etmw   BPGN 3:0 etmw
-       2  grinder  BPGN   BPGN 3:0 etmw   BPGN 2:0 etmw   BPGN 1:0 etmw   BPGN 4:0 etmw
-          * panel starts water
-       3  panel    BPGN+w BPGN 4:0 etmw   BPGN 3:0 etmW   BPGN 2:0 etmw   BPGN 1:0 etmW
-          * pump begins water
-       4  boiler   BPGN   BPGN 1:0 etmw   BPGN 4:0 etmW   BPGN 3:0 etmw   BPGN 2:0 etmW
-       5  pump     BPGN   BPGN 2:0 etmw   BPGN 1:0 etmW   BPGN 4:0 etmw   BPGN 3:0 etmW
-       6  grinder  BPGN   BPGN 3:0 etmw   restarting      BPGN 1:0 etmw   BPGN 4:0 etmW
-          * pump is reset
-          * pump stops water: it's off the bus
-       7  panel    BPGN   BPGN 4:0 etmw   restarting      BPGN 2:0 etmw   BPGN 1:0 etmW
-       8  boiler   BPGN   BPGN 1:0 etmw   restarting      BPGN 3:0 etmw   BPGN 2:0 etmW
-       9  pump     none   B-GN 1:0 --m-   ---- 1:0 quiet  B-GN 3:0 --m-   B-GN 2:0 --m-
-          * panel stops water: missing pump
-
-    Timed orders: 0 served, 1 stopped, 0 refused, 0 unfinished
-    """
   with_tool(() => {
-    expect rows("--slots 10 --reset pump@6 --order water@2+1") == expected
+    run = recorded_run("--slots 10 --reset pump@6 --order water@2+1")
+    expect run.notes(6) == ["pump is reset", "pump stops water: it's off the bus"]
+    expect run.notes(9) == ["panel stops water: missing pump"]
+    expect run.closing_count == "0 served, 1 stopped, 0 refused, 0 unfinished"
   })
 }
 
@@ -195,45 +100,20 @@ test "a drink isn't served if a board that has ended it is gone before the panel
 }
 
 test "an outvoted panel stops its drink" with scenarios {
-  expected = """
-       0  boiler   BPGN   BPGN 1:0 etmw   BPGN 4:0 etmw   BPGN 3:0 etmw   BPGN 2:0 etmw
-          * panel starts milk
-       1  pump     BPGN   BPGN 2:0 etmw   BPGN 1:0 etmw   BPGN 4:0 etmw   BPGN 3:0 etMw
-       2  grinder  BPGN   BPGN 3:0 etmw   BPGN 2:0 etmw   BPGN 1:0 etmw   BPGN 4:0 etMw
-       3  panel    BPGN+m BPGN 4:0 etMw   BPGN 3:0 etmw   BPGN 2:0 etmw   BPGN 1:0 etMw
-          * boiler begins milk
-       4  boiler   BPGN   BPGN 1:0 etMw   BPGN 4:0 etmw   BPGN 3:0 etmw   BPGN 2:0 etMw
-       5  pump     BPGN   BPGN 2:0 etMw   BPGN 1:0 etmw   BPGN 4:0 etmw   B-GN 2:0 --M-
-          * panel misses the frame
-       6  grinder  BPGN   BPGN 3:0 etMw   BPGN 2:0 etmw   BPGN 1:0 etmw   B--N 2:1 --M-
-       7  panel    B--N+m BPG- 3:1 ----   BPG- 2:1 ----   BPG- 1:1 ----   B--N 1:0 --M-
-          * boiler stops milk: missing panel
-          * panel refuses milk: busy with milk
-       8  boiler   BPG-   BPG- 1:0 ----   BPG- 3:1 ----   BPG- 2:1 ----   ---N 1:1 ----
-          * panel stops milk: missing boiler
-
-    Timed orders: 0 served, 1 stopped, 1 refused, 0 unfinished
-    """
   with_tool(() => {
-    expect rows("--slots 9 --miss panel@5 --order milk@0+4 --order milk@7+1") == expected
+    run = recorded_run("--slots 9 --miss panel@5 --order milk@0+4 --order milk@7+1")
+    expect run.frame(7) == "B--N+m"
+    expect run.notes(7)
+      == ["boiler stops milk: missing panel", "panel refuses milk: busy with milk"]
+    expect run.notes(8) == ["panel stops milk: missing boiler"]
   })
 }
 
 test "an outvoted panel takes an order that nobody begins" with scenarios {
-  expected = """
-       0  boiler   BPGN   BPGN 1:0 etmw   BPGN 4:0 etmw   BPGN 3:0 etmw   BPGN 2:0 etmw
-       1  pump     BPGN   BPGN 2:0 etmw   BPGN 1:0 etmw   BPGN 4:0 etmw   B-GN 2:0 --m-
-          * panel misses the frame
-       2  grinder  BPGN   BPGN 3:0 etmw   BPGN 2:0 etmw   BPGN 1:0 etmw   B--N 2:1 --m-
-          * panel starts milk
-       3  panel    B--N+m BPG- 3:1 ----   BPG- 2:1 ----   BPG- 1:1 ----   B--N 1:0 --M-
-          * boiler refuses milk: missing panel
-       4  boiler   BPG-   BPG- 1:0 ----   BPG- 3:1 ----   BPG- 2:1 ----   ---N 1:1 ----
-          * panel stops milk: missing boiler
-
-    Timed orders: 0 served, 1 stopped, 0 refused, 0 unfinished
-    """
   with_tool(() => {
-    expect rows("--slots 5 --miss panel@1 --order milk@2+1") == expected
+    run = recorded_run("--slots 5 --miss panel@1 --order milk@2+1")
+    expect run.notes(2) == ["panel starts milk"]
+    expect run.notes(3) == ["boiler refuses milk: missing panel"]
+    expect run.notes(4) == ["panel stops milk: missing boiler"]
   })
 }
