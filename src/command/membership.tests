@@ -23,6 +23,24 @@ test "a board that misses a frame goes quiet, listens and rejoins" with scenario
   })
 }
 
+test "if everyone misses a frame, it's the sender that goes quiet" with scenarios {
+  with_tool(() => {
+    run = recorded_run("--slots 13 --miss all@4")
+    expect run.notes(8) == ["boiler goes quiet: 1 agreeing, 3 disagreeing"]
+    expect run.notes(12) == ["boiler joins: 4 agreeing, 0 disagreeing"]
+  })
+}
+
+test "if two boards miss a frame, the other two go quiet, and rejoin a round later" with scenarios {
+  with_tool(() => {
+    run = recorded_run("--slots 13 --miss pump,grinder@4")
+    expect run.notes(7) == ["panel goes quiet: 2 agreeing, 2 disagreeing"]
+    expect run.notes(8) == ["boiler goes quiet: 1 agreeing, 2 disagreeing"]
+    expect run.notes(11) == ["panel joins: 3 agreeing, 0 disagreeing"]
+    expect run.notes(12) == ["boiler joins: 4 agreeing, 0 disagreeing"]
+  })
+}
+
 test "a board can't miss its own frame, or an empty slot" with scenarios {
   with_tool(() => {
     expect rows("--miss pump@1") == rows("")
@@ -67,5 +85,18 @@ test "a deaf board doesn't keep a reset board from rejoining" with scenarios {
     all_notes = notes("-n 40 --miss boiler@0-39 --reset panel@5 --order water@39")
     expect all_notes.filter(text => text.starts_with("panel"))
       == ["panel is reset", "panel joins: 3 agreeing, 1 disagreeing", "panel starts water"]
+  })
+}
+
+test "a listener leaves a deaf board for the pair that it hears next" with scenarios {
+  with_tool(() => {
+    run = recorded_run(
+      "--slots 13 --miss boiler@0-12 --reset panel@5 --order water@12 --order tea@12"
+    )
+    expect run.row(8)
+      == "   8  boiler   B---   B--- 1:0 ----   -PG- 2:1 ----   -PG- 1:1 ----   B--- 2:0 quiet"
+    expect run.row(9)
+      == "   9  pump     -PG-   B--- 1:0 ----   -PG- 1:0 ----   -PG- 2:1 ----   -PG- 2:1 quiet"
+    expect run.notes(11) == ["boiler misses the frame", "panel joins: 3 agreeing, 1 disagreeing"]
   })
 }

@@ -20,6 +20,16 @@ test "the panel starts a drink only if its boards are on the list" with scenario
   })
 }
 
+test "after a cold start, the panel refuses orders until the slot in which it joins"
+    with scenarios {
+  with_tool(() => {
+    run = recorded_run("--slots 9 --cold --order water@6 --order espresso@7")
+    expect run.notes(6)
+      == ["grinder joins: 3 agreeing, 0 disagreeing", "panel refuses water: it's off the bus"]
+    expect run.notes(7) == ["panel joins: 4 agreeing, 0 disagreeing", "panel starts espresso"]
+  })
+}
+
 test "orders in one slot are taken as given, and only a timed one makes the panel busy"
     with scenarios {
   with_tool(() => {

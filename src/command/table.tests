@@ -1,6 +1,7 @@
 // How the command lays out its table and writes it.
 import server/scenarios { CommandResult, run_command, start_command }
 import ../main { rows, with_tool }
+import ./recorded { recorded_run }
 
 test "a healthy machine offers every drink" with scenarios {
   expected = """
@@ -15,6 +16,15 @@ test "a healthy machine offers every drink" with scenarios {
   with_tool(() => {
     expect run_command("--slots 2") == CommandResult { stdout: expected }
     expect rows("").lines().size == 20
+  })
+}
+
+test "with no options, the table has 20 calm slots and no closing count" with scenarios {
+  with_tool(() => {
+    run = recorded_run("")
+    expect run.row(19)
+      == "  19  panel    BPGN   BPGN 4:0 etmw   BPGN 3:0 etmw   BPGN 2:0 etmw   BPGN 1:0 etmw"
+    expect run.closing_count is none
   })
 }
 

@@ -99,6 +99,17 @@ test "a drink isn't served if a board that has ended it is gone before the panel
   })
 }
 
+test "a reset panel stops its drink at once, and the others stop in its empty slot" with scenarios {
+  with_tool(() => {
+    run = recorded_run(
+      "--slots 12 --reset panel@5 --order tea@2+3 --order milk@6+1 --order milk@11"
+    )
+    expect run.notes(5) == ["panel is reset", "panel stops tea: it's off the bus"]
+    expect run.frame(7) == "none"
+    expect run.notes(7) == ["boiler stops tea: missing panel", "pump stops tea: missing panel"]
+  })
+}
+
 test "an outvoted panel stops its drink" with scenarios {
   with_tool(() => {
     run = recorded_run("--slots 9 --miss panel@5 --order milk@0+4 --order milk@7+1")

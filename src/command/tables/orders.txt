@@ -102,3 +102,20 @@ $ bus --slots 12 --order water@0+2 --order milk@1 --order tea@2+3 --order espres
   11  panel    BPGN   BPGN 4:0 etmw   BPGN 3:0 etmw   BPGN 2:0 etmw   BPGN 1:0 etmw
 
 Timed orders: 0 served, 2 stopped, 0 refused, 0 unfinished
+
+$ bus --slots 9 --cold --order water@6 --order espresso@7
+   0  boiler   none   ---- 1:0 quiet  restarting      restarting      restarting
+   1  pump     none   ---- 1:0 quiet  ---- 1:0 quiet  restarting      restarting
+   2  grinder  none   ---- 1:0 quiet  ---- 1:0 quiet  ---- 1:0 quiet  restarting
+   3  panel    none   ---- 1:0 quiet  ---- 1:0 quiet  ---- 1:0 quiet  ---- 1:0 quiet
+   4  boiler   B---   B--- 1:0 ----   B--- 2:0 quiet  B--- 2:0 quiet  B--- 2:0 quiet
+      * boiler joins: 1 agreeing, 0 disagreeing
+   5  pump     BP--   BP-- 2:0 ----   BP-- 1:0 ----   BP-- 3:0 quiet  BP-- 3:0 quiet
+      * pump joins: 2 agreeing, 0 disagreeing
+   6  grinder  BPG-   BPG- 3:0 ----   BPG- 2:0 ----   BPG- 1:0 ----   BPG- 4:0 quiet
+      * grinder joins: 3 agreeing, 0 disagreeing
+      * panel refuses water: it's off the bus
+   7  panel    BPGN   BPGN 4:0 etmw   BPGN 3:0 etmw   BPGN 2:0 etmw   BPGN 1:0 etmw
+      * panel joins: 4 agreeing, 0 disagreeing
+      * panel starts espresso
+   8  boiler   BPGN   BPGN 1:0 etmw   BPGN 4:0 etmw   BPGN 3:0 etmw   BPGN 2:0 etmw

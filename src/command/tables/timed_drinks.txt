@@ -150,3 +150,29 @@ $ bus --slots 5 --miss panel@1 --order milk@2+1
       * panel stops milk: missing boiler
 
 Timed orders: 0 served, 1 stopped, 0 refused, 0 unfinished
+
+$ bus --slots 12 --reset panel@5 --order tea@2+3 --order milk@6+1 --order milk@11
+   0  boiler   BPGN   BPGN 1:0 etmw   BPGN 4:0 etmw   BPGN 3:0 etmw   BPGN 2:0 etmw
+   1  pump     BPGN   BPGN 2:0 etmw   BPGN 1:0 etmw   BPGN 4:0 etmw   BPGN 3:0 etmw
+   2  grinder  BPGN   BPGN 3:0 etmw   BPGN 2:0 etmw   BPGN 1:0 etmw   BPGN 4:0 etmw
+      * panel starts tea
+   3  panel    BPGN+t BPGN 4:0 eTmw   BPGN 3:0 eTmw   BPGN 2:0 etmw   BPGN 1:0 eTmw
+      * boiler begins tea
+      * pump begins tea
+   4  boiler   BPGN   BPGN 1:0 eTmw   BPGN 4:0 eTmw   BPGN 3:0 etmw   BPGN 2:0 eTmw
+   5  pump     BPGN   BPGN 2:0 eTmw   BPGN 1:0 eTmw   BPGN 4:0 etmw   restarting
+      * panel is reset
+      * panel stops tea: it's off the bus
+   6  grinder  BPGN   BPGN 3:0 eTmw   BPGN 2:0 eTmw   BPGN 1:0 etmw   restarting
+      * panel refuses milk: it's off the bus
+   7  panel    none   BPG- 3:0 ----   BPG- 2:0 ----   BPG- 1:0 ----   ---- 1:0 quiet
+      * boiler stops tea: missing panel
+      * pump stops tea: missing panel
+   8  boiler   BPG-   BPG- 1:0 ----   BPG- 3:0 ----   BPG- 2:0 ----   BPG- 2:0 quiet
+   9  pump     BPG-   BPG- 2:0 ----   BPG- 1:0 ----   BPG- 3:0 ----   BPG- 3:0 quiet
+  10  grinder  BPG-   BPG- 3:0 ----   BPG- 2:0 ----   BPG- 1:0 ----   BPG- 4:0 quiet
+  11  panel    BPGN   BPGN 4:0 etmw   BPGN 3:0 etmw   BPGN 2:0 etmw   BPGN 1:0 etmw
+      * panel joins: 4 agreeing, 0 disagreeing
+      * panel starts milk
+
+Timed orders: 0 served, 1 stopped, 1 refused, 0 unfinished
