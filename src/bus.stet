@@ -1,7 +1,7 @@
 // The simulated network: four boards on one wire, run a slot at a time.
 import ./board { Board, Frame }
-import ./drinks { Drink, Refusal }
-import ./job { Event, Job, Rounds }
+import ./drinks { Drink }
+import ./job { Event, Job, Refusal, Rounds }
 import ./roster { BoardId, Roster, nobody }
 
 // What goes wrong in one slot.

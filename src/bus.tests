@@ -1,3 +1,4 @@
+import ./job { StopReason }
 import ./roster { everyone }
 
 // Runs a slot for each of the faults, and then `calm` without any. Returns the frames' lists.
@@ -90,11 +91,11 @@ test "the boards that a drink needs work on it for its rounds, and then the pane
 }
 
 test "the boiler stops when the pump dies halfway through a tea" {
-  no_pump = Refusal.missing(Roster.only(:pump))
+  no_pump = StopReason.unavailable(:missing(Roster.only(:pump)))
   expect drink_events(:tea, 3, in_slot(6, Faults { reset: Roster.only(:pump) })) == [
     (3, :boiler, :begins(:tea)),
     (3, :pump, :begins(:tea)),
-    (6, :pump, :stops(:tea, :quiet)),
+    (6, :pump, :stops(:tea, :unavailable(:quiet))),
     (9, :boiler, :stops(:tea, no_pump)),
     (9, :panel, :stops(:tea, no_pump)),
   ]
@@ -102,7 +103,7 @@ test "the boiler stops when the pump dies halfway through a tea" {
 
 test "a board learns nothing from a frame that it misses" {
   expect drink_events(:milk, 2, in_slot(3, missed_by([:boiler])))
-    == [(4, :panel, :stops(:milk, :missing(Roster.only(:boiler))))]
+    == [(4, :panel, :stops(:milk, :unavailable(:missing(Roster.only(:boiler)))))]
 }
 
 test "a panel that's deaf in its own slot still counts the round" {

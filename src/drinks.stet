@@ -9,14 +9,13 @@ pub table Drink | letter: Str | capital: Str | needs: Roster {
   water         | "w"         | "W"          | Roster.of([:pump, :panel])
 }
 
-pub type Refusal =
+// Why a board can't make a drink, by its own list.
+pub type Obstacle =
   | quiet            // The board isn't sending, so nobody has confirmed its list.
   | missing(Roster)  // The drink needs these boards, which aren't on the list.
-  | busy(Drink)      // The panel is making this drink, or other boards may still be.
-  | stop_button      // Someone has pressed the panel's stop button.
 
 // Returns why the board's list rules out the drink, or none if it allows it.
-pub fn refusal(board: Board, drink: Drink) -> Refusal? {
+pub fn obstacle(board: Board, drink: Drink) -> Obstacle? {
   // A board starts a drink just when it's sending, and has every required board on its list.
   claim (result is none)
     == (board.mode == :member and drink.needs.ids().all(id => board.live.has(id)))
@@ -29,4 +28,4 @@ pub fn refusal(board: Board, drink: Drink) -> Refusal? {
   if missing == nobody { none } else { :missing(missing) }
 }
 
-pub fn is_available(board: Board, drink: Drink) -> Bool { refusal(board, drink) is none }
+pub fn is_available(board: Board, drink: Drink) -> Bool { obstacle(board, drink) is none }

@@ -29,13 +29,13 @@ test "the menu shrinks with the list" {
   expect menu_with([]).is_empty()
 }
 
-test "a refusal names just the required boards that are missing" {
+test "an obstacle names just the required boards that are missing" {
   panel = member_panel([:pump])
-  expect refusal(panel, :espresso) == :missing(Roster.of([:boiler, :grinder]))
-  expect refusal(panel, :tea) == :missing(Roster.only(:boiler))
+  expect obstacle(panel, :espresso) == :missing(Roster.of([:boiler, :grinder]))
+  expect obstacle(panel, :tea) == :missing(Roster.only(:boiler))
 }
 
 test "a quiet board starts nothing, whoever it has heard" {
   panel = each(Board.new(:panel), listening_panel([:boiler, :pump, :grinder]))
-  expect refusal(panel, each(Drink.all)) == :quiet
+  expect obstacle(panel, each(Drink.all)) == :quiet
 }

@@ -4,7 +4,7 @@
 // A job reads its board's list and never changes it. In every slot, put `named_drink` in any frame
 // that the board sends, and call the job's `end_slot` after the board's.
 import ./board { Board, Frame }
-import ./drinks { Drink, Refusal }
+import ./drinks { Drink, Obstacle }
 import ./roster { BoardId }
 
 pub type Rounds = Int where it >= 1
@@ -26,11 +26,19 @@ pub data Job {
   last_named: Drink? = none,
 }
 
+// Why the panel refuses an order.
+pub type Refusal =
+  | unavailable(Obstacle)
+  | busy(Drink)  // The panel is making this drink, or other boards may still be.
+
+// Why a board stops a drink that it was making.
+pub type StopReason = unavailable(Obstacle) | stop_button
+
 // What a board does about a drink in a slot.
 pub type Event =
   | begins(Drink)
-  | refuses(Drink, Refusal)
-  | stops(Drink, Refusal)
+  | refuses(Drink, Obstacle)
+  | stops(Drink, StopReason)
   | ends(Drink)
   | serves(Drink)
   | delays(Drink, earlier: Drink)  // The panel's frame had to end an earlier drink first.
@@ -72,7 +80,7 @@ pub fn Job.take_order(edit self, panel: Board, drink: Drink, rounds: Rounds?) ->
       and (rounds is not none or old @last_named is none))
 
   // Being busy is the last reason that it gives.
-  claim if not drinks.is_available(panel, drink) { result == drinks.refusal(panel, drink) }
+  claim if drinks.obstacle(panel, drink) is some(obstacle) { result == :unavailable(obstacle) }
 
   // Only a timed order that's started changes what it's making.
   claim if result is none and rounds is some(count) {
@@ -81,7 +89,7 @@ pub fn Job.take_order(edit self, panel: Board, drink: Drink, rounds: Rounds?) ->
     self == old self
   }
 
-  if drinks.refusal(panel, drink) is some(reason) { return reason }
+  if drinks.obstacle(panel, drink) is some(obstacle) { return :unavailable(obstacle) }
   if @drink() is some(current) { return :busy(current) }
   if rounds is none and @last_named is some(earlier) { return :busy(earlier) }
   if rounds is some(count) { @stage = :starting(drink, count) }
@@ -120,7 +128,10 @@ pub fn Job.end_slot(edit self, board: Board, owner: BoardId, heard: Frame?) -> E
 
   // The button is the last reason that it gives.
   claim if result is some(:stops(drink, reason)) {
-    reason == (drinks.refusal(board, drink) else :stop_button)
+    reason == match drinks.obstacle(board, drink) {
+      some(obstacle) => :unavailable(obstacle)
+      none => :stop_button
+    }
   }
 
   // It takes up a drink just when it was making nothing, hears the panel name one that needs it,
@@ -154,9 +165,9 @@ pub fn Job.end_slot(edit self, board: Board, owner: BoardId, heard: Frame?) -> E
     @last_named = @named_drink(board)
   }
 
-  if @drink() is some(drink) and drinks.refusal(board, drink) is some(reason) {
+  if @drink() is some(drink) and drinks.obstacle(board, drink) is some(obstacle) {
     @stage = :idle
-    return :stops(drink, reason)
+    return :stops(drink, :unavailable(obstacle))
   }
 
   panels_frame = if owner == :panel and board.id != :panel { heard } else { none }
@@ -190,7 +201,7 @@ pub fn Job.end_slot(edit self, board: Board, owner: BoardId, heard: Frame?) -> E
 // Begins or refuses a drink that the panel has named, if the board has any part in it.
 fn Job.decide(edit self, board: Board, drink: Drink) -> Event? {
   if board.mode != :member or not drink.needs.has(board.id) { return none }
-  if drinks.refusal(board, drink) is some(reason) { return :refuses(drink, reason) }
+  if drinks.obstacle(board, drink) is some(obstacle) { return :refuses(drink, obstacle) }
   @stage = :working(drink)
   :begins(drink)
 }

@@ -46,7 +46,7 @@ test "a busy panel refuses any order, and gives that reason last" {
   rounds: Rounds? = if each(true, false) { 3 } else { none }
   var job = copy busy
   expect job.take_order(panel, :milk, rounds) == :busy(:tea)
-  expect job.take_order(panel, :espresso, rounds) == :missing(Roster.only(:grinder))
+  expect job.take_order(panel, :espresso, rounds) == :unavailable(:missing(Roster.only(:grinder)))
   expect job == busy
 }
 
@@ -77,19 +77,19 @@ test "a board that's off the bus, or isn't needed, decides nothing" {
 test "stopping comes before ending" {
   var job = Job { stage: :working(:tea) }
   expect job.end_slot(member(:boiler, everyone.minus(:panel)), :panel, plain)
-    == :stops(:tea, :missing(Roster.only(:panel)))
+    == :stops(:tea, :unavailable(:missing(Roster.only(:panel))))
   expect job == Job {}
 }
 
 test "stopping comes before serving" {
   var job = Job { stage: :waiting(:espresso) }
   expect job.end_slot(member(:panel, everyone.minus(:grinder)), :grinder, none)
-    == :stops(:espresso, :missing(Roster.only(:grinder)))
+    == :stops(:espresso, :unavailable(:missing(Roster.only(:grinder))))
 }
 
 test "a reset stops a drink, and the panel doesn't name it again" {
   var job = Job { stage: :leading(:milk, 5) }
-  expect job.end_slot(Board.new(:panel), :pump, plain) == :stops(:milk, :quiet)
+  expect job.end_slot(Board.new(:panel), :pump, plain) == :stops(:milk, :unavailable(:quiet))
   expect job.named_drink(member(:panel, everyone)) is none
 }
 
@@ -113,7 +113,8 @@ test "a drink is on the wire from the frame that names it to the one that names 
 test "a drink that loses a board is off the wire, so the next one is named at once" {
   panel = member(:panel, everyone.minus(:pump))
   var job = Job { stage: :leading(:tea, 1), last_named: :tea }
-  expect job.end_slot(panel, :pump, none) == :stops(:tea, :missing(Roster.only(:pump)))
+  expect job.end_slot(panel, :pump, none)
+    == :stops(:tea, :unavailable(:missing(Roster.only(:pump))))
   expect job.take_order(panel, :milk, 1) is none
   expect job.named_drink(panel) == :milk
 }
@@ -133,7 +134,7 @@ test "the button stops a drink at any stage and in any slot, even the one that w
 test "a fault in the slot of a press is the reason for the stop" {
   var job = Job { stage: :leading(:tea, 1), last_named: :tea }
   job.press_stop()
-  expect job.end_slot(Board.new(:panel), :pump, plain) == :stops(:tea, :quiet)
+  expect job.end_slot(Board.new(:panel), :pump, plain) == :stops(:tea, :unavailable(:quiet))
   expect job == Job {}
 }
 

@@ -1,8 +1,8 @@
 // The text of the table that the command prints.
 import ./board { Board, Frame }
 import ./bus { Bus, Faults, Outcome }
-import ./drinks { Drink, Refusal }
-import ./job { Event, Job }
+import ./drinks { Drink, Obstacle }
+import ./job { Event, Job, Refusal }
 import ./roster { BoardId }
 import ./tally { Tally }
 
@@ -73,7 +73,8 @@ pub fn drink_notes(outcome: Outcome) -> Text {
 pub fn order_note(drink: Drink, refusal: Refusal?) -> Text {
   match refusal {
     none => note("panel starts {drink.name}")
-    some(reason) => note("panel refuses {drink.name}: {explain(reason)}")
+    some(:unavailable(obstacle)) => note("panel refuses {drink.name}: {explain(obstacle)}")
+    some(:busy(other)) => note("panel refuses {drink.name}: busy with {other.name}")
   }
 }
 
@@ -87,20 +88,19 @@ pub fn summary(tally: Tally, job: Job) -> Text {
 fn describe(event: Event) -> Text {
   match event {
     :begins(drink) => "begins {drink.name}"
-    :refuses(drink, reason) => "refuses {drink.name}: {explain(reason)}"
-    :stops(drink, reason) => "stops {drink.name}: {explain(reason)}"
+    :refuses(drink, obstacle) => "refuses {drink.name}: {explain(obstacle)}"
+    :stops(drink, :unavailable(obstacle)) => "stops {drink.name}: {explain(obstacle)}"
+    :stops(drink, :stop_button) => "stops {drink.name}: stop button"
     :ends(drink) => "ends {drink.name}"
     :serves(drink) => "serves {drink.name}"
     :delays(drink, earlier) => "delays {drink.name}: ending {earlier.name} first"
   }
 }
 
-fn explain(reason: Refusal) -> Text {
-  match reason {
+fn explain(obstacle: Obstacle) -> Text {
+  match obstacle {
     :quiet => "it's off the bus"
     :missing(boards) => "missing {boards.ids().map(id => id.name).join(", ")}"
-    :busy(drink) => "busy with {drink.name}"
-    :stop_button => "stop button"
   }
 }
 

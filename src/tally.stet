@@ -1,6 +1,5 @@
 // Counts a run's timed orders by what the panel did with them.
-import ./drinks { Refusal }
-import ./job { Event }
+import ./job { Event, Refusal }
 import ./script { Order }
 
 pub type Tally {
