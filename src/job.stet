@@ -14,7 +14,7 @@ pub type Stage =
   | idle
   | starting(Drink, Rounds)     // The panel has taken the order, and hasn't named the drink yet.
   | leading(Drink, FrameCount)  // The panel will name the drink in this many more frames.
-  | waiting(Drink)              // The panel has named no drink, and waits to hear from everyone.
+  | finishing(Drink)            // The panel has named no drink, and is about to serve this one.
   | stopping(Drink)             // The button was pressed, and the panel stops in the next slot.
   | working(Drink)              // Another board has begun the drink.
 
@@ -47,14 +47,14 @@ pub type Event =
 pub fn Job.drink(self) -> Drink? {
   match @stage {
     :idle => none
-    :starting(drink, _) | :leading(drink, _) | :waiting(drink) | :stopping(drink) => drink
+    :starting(drink, _) | :leading(drink, _) | :finishing(drink) | :stopping(drink) => drink
     :working(drink) => drink
   }
 }
 
 // Returns the drink that the panel named in its last slot, unless it has lost one of that drink's
 // boards since. After such a loss, its next slot stops the drink everywhere, whatever it names.
-pub fn Job.on_wire(self, board: Board) -> Drink? {
+pub fn Job.drink_to_end(self, board: Board) -> Drink? {
   drink = try @last_named
   if drinks.is_available(board, drink) { drink } else { none }
 }
@@ -63,7 +63,7 @@ pub fn Job.on_wire(self, board: Board) -> Drink? {
 pub fn Job.named_drink(self, board: Board) -> Drink? {
   match @stage {
     // A board that's still making an earlier drink would go on with it, and not begin this one.
-    :starting(drink, _) if @on_wire(board) is none => drink
+    :starting(drink, _) if @drink_to_end(board) is none => drink
     :leading(drink, frames) if frames > 0 => drink
     else => none
   }
@@ -158,7 +158,7 @@ pub fn Job.end_slot(edit self, board: Board, owner: BoardId, heard: Frame?) -> E
   claim if owner != :panel and board.mode == :member { @last_named == old @last_named }
   claim if result is some(:delays(_, earlier)) { old @last_named == earlier }
 
-  was_on_wire = @on_wire(board)
+  to_end = @drink_to_end(board)
   if board.mode != :member {
     @last_named = none  // It was silent in its last slot, or has been reset since.
   } else if owner == :panel {
@@ -179,13 +179,13 @@ pub fn Job.end_slot(edit self, board: Board, owner: BoardId, heard: Frame?) -> E
     }
     // The panel is still on the bus, so it has sent a frame in its slot, whatever it heard.
     :starting(drink, rounds) => if owner == :panel {
-      if was_on_wire is some(earlier) { return :delays(drink, earlier) }
+      if to_end is some(earlier) { return :delays(drink, earlier) }
       @stage = :leading(drink, rounds - 1)
     }
     :leading(drink, frames) => if owner == :panel {
-      @stage = if frames > 0 { :leading(drink, frames - 1) } else { :waiting(drink) }
+      @stage = if frames > 0 { :leading(drink, frames - 1) } else { :finishing(drink) }
     }
-    :waiting(drink) => if owner.next() == :panel {
+    :finishing(drink) => if owner.next() == :panel {
       @stage = :idle
       return :serves(drink)
     }

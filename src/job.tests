@@ -42,7 +42,7 @@ test "an order without rounds leaves the panel free" {
 
 test "a busy panel refuses any order, and gives that reason last" {
   panel = member(:panel, everyone.minus(:grinder))
-  busy = Job { stage: each(Stage.starting(:tea, 1), Stage.leading(:tea, 1), Stage.waiting(:tea)) }
+  busy = Job { stage: each(Stage.starting(:tea, 1), Stage.leading(:tea, 1), Stage.finishing(:tea)) }
   rounds: Rounds? = if each(true, false) { 3 } else { none }
   var job = copy busy
   expect job.take_order(panel, :milk, rounds) == :busy(:tea)
@@ -82,7 +82,7 @@ test "stopping comes before ending" {
 }
 
 test "stopping comes before serving" {
-  var job = Job { stage: :waiting(:espresso) }
+  var job = Job { stage: :finishing(:espresso) }
   expect job.end_slot(member(:panel, everyone.minus(:grinder)), :grinder, none)
     == :stops(:espresso, :unavailable(:missing(Roster.only(:grinder))))
 }
@@ -99,18 +99,18 @@ test "losing a board that the drink doesn't need stops nothing" {
   expect job.drink() == :tea
 }
 
-test "a drink is on the wire from the frame that names it to the one that names none" {
+test "the panel has a drink to end from the frame that names it to the one that names none" {
   panel = member(:panel, everyone)
-  var job = Job { stage: :starting(:tea, 1) }, on_wire = List<Drink?>()
+  var job = Job { stage: :starting(:tea, 1) }, to_end = List<Drink?>()
   for slot in 0..8 {
     expect job.end_slot(panel, BoardId.all[slot % 4], plain) is none
-    on_wire.push(job.on_wire(panel))
+    to_end.push(job.drink_to_end(panel))
   }
 
-  expect on_wire == [none, none, none, :tea, :tea, :tea, :tea, none]
+  expect to_end == [none, none, none, :tea, :tea, :tea, :tea, none]
 }
 
-test "a drink that loses a board is off the wire, so the next one is named at once" {
+test "a drink that loses a board needs no frame to end it, so the next one is named at once" {
   panel = member(:panel, everyone.minus(:pump))
   var job = Job { stage: :leading(:tea, 1), last_named: :tea }
   expect job.end_slot(panel, :pump, none)
@@ -122,7 +122,7 @@ test "a drink that loses a board is off the wire, so the next one is named at on
 test "the button stops a drink at any stage and in any slot, even the one that would serve it" {
   panel = member(:panel, everyone)
   var job = Job {
-    stage: each(Stage.starting(:tea, 2), Stage.leading(:tea, 1), Stage.waiting(:tea)),
+    stage: each(Stage.starting(:tea, 2), Stage.leading(:tea, 1), Stage.finishing(:tea)),
   }
 
   for _ in 0..each(1, 2) { job.press_stop() }

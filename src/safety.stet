@@ -267,7 +267,7 @@ spec fn Watch.is_on_schedule(self) -> Bool {
       and (has_failed
         or @id == :panel
         or (is_at_work and @slots_worked == 4 * (@frames - 1) + 1 + Int(@bus.owner)))
-    :waiting(drink) if drink == @drink => @frames == @rounds
+    :finishing(drink) if drink == @drink => @frames == @rounds
       and @bus.owner != :panel
       and if has_failed {
         Int(@bus.owner) <= Int(@id)
@@ -339,7 +339,7 @@ proof fn serving_needs_everyone(watch: Watch, faults: Faults) {
   dropout.job_after_slot(bus, faults, :panel)
   dropout.job_after_slot(bus, faults, id)
   dropout.only_the_panel_names_a_drink(bus, faults)
-  prove bus.job(:panel).stage == :waiting(drink) and bus.owner == :grinder
+  prove bus.job(:panel).stage == :finishing(drink) and bus.owner == :grinder
 
   // Stopping comes before serving, so even the last slot can still show a dropout.
   prove drinks.is_available(bus.after(faults).board(:panel), drink)
@@ -387,7 +387,7 @@ pub proof fn an_untimed_order_finds_every_board_free(id: BoardId, drink: Drink, 
 
 // The panel reports a delay just when its slot goes by and leaves it making a drink that no frame
 // has named yet.
-pub proof fn a_waiting_drink_is_reported(drink: Drink, run: [Step], faults: Faults) {
+pub proof fn a_delayed_drink_is_reported(drink: Drink, run: [Step], faults: Faults) {
   spec watch = watch_of(:panel, drink, run)
   spec now = watch.after_slot(faults)
   spec event = watch.bus.next_outcome(faults).event(:panel)
