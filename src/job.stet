@@ -43,6 +43,9 @@ pub type Event =
   | serves(Drink)
   | delays(Drink, earlier: Drink)  // The panel's frame had to end an earlier drink first.
 
+// The stage that a slot leaves a job in, and what its board did to get there.
+data Progress { stage: Stage, event: Event? = none }
+
 // Returns the drink that the board is making.
 pub fn Job.drink(self) -> Drink? {
   match @stage {
@@ -54,19 +57,28 @@ pub fn Job.drink(self) -> Drink? {
 
 // Returns the drink that the panel named in its last slot, unless it has lost one of that drink's
 // boards since. After such a loss, its next slot stops the drink everywhere, whatever it names.
-pub fn Job.drink_to_end(self, board: Board) -> Drink? {
+fn Job.drink_to_end(self, board: Board) -> Drink? {
   drink = try @last_named
   if drinks.is_available(board, drink) { drink } else { none }
 }
 
-// Returns the drink that the board's next frame names.
-pub fn Job.named_drink(self, board: Board) -> Drink? {
+// Returns what the panel's next frame does to its drink.
+fn Job.progress_by_frame(self, board: Board) -> Progress {
   match @stage {
     // A board that's still making an earlier drink would go on with it, and not begin this one.
-    :starting(drink, _) if @drink_to_end(board) is none => drink
-    :leading(drink, frames) if frames > 0 => drink
-    else => none
+    :starting(drink, _) if @drink_to_end(board) is some(earlier) => {
+      Progress { stage: @stage, event: :delays(drink, earlier) }
+    }
+    :starting(drink, rounds) => Progress { stage: :leading(drink, rounds - 1) }
+    :leading(drink, frames) if frames > 0 => Progress { stage: :leading(drink, frames - 1) }
+    :leading(drink, _) => Progress { stage: :finishing(drink) }
+    :idle | :finishing(_) | :stopping(_) | :working(_) => Progress { stage: @stage }
   }
+}
+
+// Returns the drink that the board's next frame names, which is the one that it then leads.
+pub fn Job.named_drink(self, board: Board) -> Drink? {
+  if @progress_by_frame(board).stage is :leading(drink, _) { drink } else { none }
 }
 
 // Returns why the panel refuses the order, or none if it starts the drink. An order without rounds
@@ -158,58 +170,68 @@ pub fn Job.end_slot(edit self, board: Board, owner: BoardId, heard: Frame?) -> E
   claim if owner != :panel and board.mode == :member { @last_named == old @last_named }
   claim if result is some(:delays(_, earlier)) { old @last_named == earlier }
 
-  to_end = @drink_to_end(board)
-  if board.mode != :member {
-    @last_named = none  // It was silent in its last slot, or has been reset since.
-  } else if owner == :panel {
-    @last_named = @named_drink(board)
+  progress = if @stop_event(board) is some(event) {
+    Progress { stage: :idle, event }
+  } else if board.id == :panel {
+    @progress_as_panel(board, owner)
+  } else {
+    @progress_as_follower(board, if owner == :panel { heard } else { none })
   }
 
-  if @drink() is some(drink) and drinks.obstacle(board, drink) is some(obstacle) {
-    @stage = :idle
-    return :stops(drink, :unavailable(obstacle))
+  // Both fields are worked out from the job as it was when the slot's frame was sent.
+  self = Job { stage: progress.stage, last_named: @last_named_after(board, owner) }
+  progress.event
+}
+
+// Returns the stop that a fault or the button calls for, if any.
+fn Job.stop_event(self, board: Board) -> Event? {
+  drink = try @drink()
+  match drinks.obstacle(board, drink) {
+    some(obstacle) => :stops(drink, :unavailable(obstacle))
+    none if @stage is :stopping(_) => :stops(drink, :stop_button)
+    none => none
+  }
+}
+
+// Returns what a slot does to the panel's drink, if it hasn't stopped it.
+fn Job.progress_as_panel(self, panel: Board, owner: BoardId) -> Progress {
+  // With a drink it's still on the bus, so it has sent a frame in its slot, whatever it heard.
+  if owner == :panel { return @progress_by_frame(panel) }
+  if @stage is :finishing(drink) and owner.next() == :panel {
+    return Progress { stage: :idle, event: :serves(drink) }
   }
 
-  panels_frame = if owner == :panel and board.id != :panel { heard } else { none }
-  match @stage {
-    :idle => if panels_frame?.drink is some(drink) { return @decide(board, drink) }
-    :working(drink) => if panels_frame is some(frame) and frame.drink is none {
-      @stage = :idle
-      return :ends(drink)
-    }
-    // The panel is still on the bus, so it has sent a frame in its slot, whatever it heard.
-    :starting(drink, rounds) => if owner == :panel {
-      if to_end is some(earlier) { return :delays(drink, earlier) }
-      @stage = :leading(drink, rounds - 1)
-    }
-    :leading(drink, frames) => if owner == :panel {
-      @stage = if frames > 0 { :leading(drink, frames - 1) } else { :finishing(drink) }
-    }
-    :finishing(drink) => if owner.next() == :panel {
-      @stage = :idle
-      return :serves(drink)
-    }
-    :stopping(drink) => {
-      @stage = :idle
-      return :stops(drink, :stop_button)
-    }
-  }
+  Progress { stage: @stage }
+}
 
-  none
+// Returns what a slot does to another board's drink, if it hasn't stopped it.
+fn Job.progress_as_follower(self, board: Board, panels_frame: Frame?) -> Progress {
+  frame = panels_frame else return Progress { stage: @stage }
+  match (@stage, frame.drink) {
+    (:idle, some(drink)) => begin_or_refuse(board, drink)
+    (:working(drink), none) => Progress { stage: :idle, event: :ends(drink) }
+    else => Progress { stage: @stage }
+  }
 }
 
 // Begins or refuses a drink that the panel has named, if the board has any part in it.
-fn Job.decide(edit self, board: Board, drink: Drink) -> Event? {
-  if board.mode != :member or not drink.needs.has(board.id) { return none }
-  if drinks.obstacle(board, drink) is some(obstacle) { return :refuses(drink, obstacle) }
-  @stage = :working(drink)
-  :begins(drink)
+fn begin_or_refuse(board: Board, drink: Drink) -> Progress {
+  if board.mode != :member or not drink.needs.has(board.id) { return Progress { stage: :idle } }
+  match drinks.obstacle(board, drink) {
+    some(obstacle) => Progress { stage: :idle, event: :refuses(drink, obstacle) }
+    none => Progress { stage: :working(drink), event: :begins(drink) }
+  }
+}
+
+fn Job.last_named_after(self, board: Board, owner: BoardId) -> Drink? {
+  if board.mode != :member { return none }  // It was silent in its last slot, or reset since.
+  if owner == :panel { @named_drink(board) } else { @last_named }
 }
 
 // Returns whether the board may have this job. Only the panel leads, and whoever is making a drink
 // is on the bus and lists every board that the drink needs.
 pub spec fn Job.suits(self, board: Board) -> Bool {
-  if not @knows_the_wire(board) { return false }
+  if not @knows_its_last_frame(board) { return false }
   drink = @drink() else return true
   (@stage is :working(_)) == (board.id != :panel)
     and drink.needs.has(board.id)
@@ -218,7 +240,7 @@ pub spec fn Job.suits(self, board: Board) -> Bool {
 }
 
 // Only a panel that's sending has named a drink, and that's the one it's leading, if any.
-spec fn Job.knows_the_wire(self, board: Board) -> Bool {
+spec fn Job.knows_its_last_frame(self, board: Board) -> Bool {
   drink = @last_named else return @stage is not :leading(_, _)
   board.id == :panel
     and board.mode == :member
