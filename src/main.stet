@@ -72,9 +72,7 @@ fn simulate_bus(options: Options, print: fn([u8]) fails io.Error) {
     }
   }
 
-  if options.orders.any(order => order.rounds is not none) {
-    print(report.summary(tally, bus.job(:panel)))
-  }
+  print(tally.summary())
 }
 
 fn main() -> u8 {

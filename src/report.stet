@@ -4,7 +4,6 @@ import ./bus { Bus, Faults, Outcome }
 import ./drinks { Drink, Obstacle }
 import ./job { Event, Job, Refusal }
 import ./roster { BoardId }
-import ./tally { Tally }
 
 // The widths that depend on the run.
 pub type Layout { slot_width: Int }
@@ -76,13 +75,6 @@ pub fn order_note(drink: Drink, refusal: Refusal?) -> Text {
     some(:unavailable(obstacle)) => note("panel refuses {drink.name}: {explain(obstacle)}")
     some(:busy(other)) => note("panel refuses {drink.name}: busy with {other.name}")
   }
-}
-
-// Returns the lines that close a run with a timed order, given the panel's job at its end.
-pub fn summary(tally: Tally, job: Job) -> Text {
-  unfinished = if job.stage == :idle { 0 } else { 1 }
-  "\nTimed orders: {tally.served} served, {tally.stopped} stopped, {tally.refused} refused, "
-    + "{unfinished} unfinished\n"
 }
 
 fn describe(event: Event) -> Text {
