@@ -10,6 +10,10 @@ pub data Faults {
   reset: Roster = nobody,      // These boards are down for the slot, and lose all that they knew.
 }
 
+pub fn Faults.union(self, other: Faults) -> Faults {
+  Faults { missed_by: @missed_by.union(other.missed_by), reset: @reset.union(other.reset) }
+}
+
 // What happened in one slot.
 pub data Outcome {
   wire: Frame?,         // the frame that was sent

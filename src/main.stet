@@ -1,10 +1,11 @@
 // The command: reads the options, runs the bus and prints a line for each slot.
 import cli
 import io
-import ./bus { Bus, Faults }
+import ./bus { Bus }
 import ./noise { Chance, Noise }
 import ./report { Layout }
-import ./script { Order, Press, Schedule, Spell }
+import ./schedule { Schedule }
+import ./script { Order, Press, Spell }
 import ./tally { Tally }
 
 type SlotCount = Int where it >= 1, "must be at least 1"
@@ -44,28 +45,21 @@ fn simulate_bus(options: Options, print: fn([u8]) fails io.Error) {
   var bus = if options.cold { Bus.cold() } else { Bus.warm() }
   var noise = Noise.new(options.miss_rate, options.reset_rate, options.seed)
   var tally = Tally.new()
-  var misses = Schedule.new(options.misses), resets = Schedule.new(options.resets)
-  orders_by_slot = options.orders.group_by(order => order.slot)
-  pressed_slots = Set.of(options.presses.map(press => press.slot))
+  schedule =
+    Schedule.new(options.slots, options.misses, options.resets, options.orders, options.presses)
   layout = Layout.new(options.slots - 1)
   print(layout.heading())
-  for slot in 0..options.slots {
-    drawn = noise.next_faults()
-    faults = Faults {
-      missed_by: misses.next_boards().union(drawn.missed_by),
-      reset: resets.next_boards().union(drawn.reset),
-    }
-
-    if pressed_slots.has(slot) { bus.press_stop() }
+  for plan in schedule {
+    if plan.is_stop_pressed { bus.press_stop() }
+    faults = plan.faults.union(noise.next_faults())
     before = bus
     outcome = bus.run_slot(faults)
-    print(layout.row(slot, before.owner, outcome.wire, bus))
+    print(layout.row(plan.slot, before.owner, outcome.wire, bus))
     print(report.fault_notes(before, faults, outcome.wire))
     print(report.vote_note(before.board(before.owner), bus.board(before.owner)))
     print(report.drink_notes(outcome))
     tally.count_event(outcome.event(:panel))
-    orders = orders_by_slot.get(slot) else continue
-    for order in orders {
+    for order in plan.orders {
       refusal = bus.order(order.drink, order.rounds)
       print(report.order_note(order.drink, refusal))
       tally.count_answer(order, refusal)

@@ -73,32 +73,3 @@ fn parse_boards(names: Str) -> Roster? {
 fn parse_slot(digits: Str) -> Slot? { Slot.of(try digits.parse_digits(10)) }
 
 fn parse_rounds(digits: Str) -> Rounds? { Rounds.of(try digits.parse_digits(10)) }
-
-// Plays spells a slot at a time. It takes in each spell once, however long that lasts.
-pub type Schedule {
-  upcoming: List<Spell>,               // the spells that haven't begun, with the earliest last
-  last_slots: [Slot?; 4] = [none; 4],  // for each board, the latest end of those that have
-  slot: Slot = 0,                      // the next slot
-}
-
-pub fn Schedule.new(spells: [Spell]) -> Schedule {
-  Schedule { upcoming: spells.sorted_by(spell => -spell.first) }
-}
-
-// Returns the boards that any of the spells has in the next slot.
-pub fn Schedule.next_boards(edit self) -> Roster {
-  while @upcoming.last()?.first == @slot and @upcoming.pop() is some(spell) {
-    for id in spell.boards.ids() {
-      edit last_slot = @last_slots[Int(id)]
-      last_slot = if last_slot is some(last) { max(last, spell.last) } else { spell.last }
-    }
-  }
-
-  var boards = nobody
-  for id in BoardId.all {
-    if @last_slots[Int(id)] is some(last) and @slot <= last { boards = boards.plus(id) }
-  }
-
-  @slot += 1
-  boards
-}

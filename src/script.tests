@@ -11,32 +11,6 @@ test "a malformed spell is refused" {
   for text in bad_boards[..] + bad_slots + too_large { expect Spell.read(text) is none }
 }
 
-test "spells include both ends, and may overlap or be out of order" {
-  spells = ["panel@2-3", "pump@1-2", "pump@2"].filter_map(text => Spell.read(text))
-  var schedule = Schedule.new(spells)
-  lists = List.filled_by(5, _ => schedule.next_boards().letters())
-  expect lists == ["----", "-P--", "-P-N", "---N", "----"]
-}
-
-// With so few slots, spells often begin together, touch or lie inside each other.
-type NearSlot = Int where 0 <= it <= 15
-
-test "a schedule has a board in just the slots of its spells" (
-  drawn: List<(Roster, NearSlot, NearSlot?)>,
-) {
-  var spells = List<Spell>()
-  for (boards, first, length) in drawn {
-    last = if length is some(slots) { first + slots } else { Int.max_value() }
-    if boards != nobody { spells.push(Spell { boards, first, last }) }
-  }
-
-  var schedule = Schedule.new(spells)
-  for slot in 0..32 {
-    current = spells.filter(spell => spell.first <= slot <= spell.last)
-    expect schedule.next_boards() == Roster.of(current.flat_map(spell => spell.boards.ids()))
-  }
-}
-
 expect Order.read("tea@5") == Order { drink: :tea, slot: 5 }
 expect Order.read(each("", "tea", "tea@", "tea@1-2", "cocoa@1")) is none
 expect Order.read("tea@5+3") == Order { drink: :tea, slot: 5, rounds: 3 }
