@@ -11,7 +11,7 @@ pub spec data History {
   id: BoardId,
   spoke: Roster,          // the boards that had a frame on the wire in their last slot
   heard: Roster,          // those whose frame came from this board, or reached it
-  has_dropped_out: Bool,  // Since its last frame, it has been reset or has let its slot pass.
+  has_gone_silent: Bool,  // Since its last frame, it has been reset or has let its slot pass.
   slots_listened: Int,    // the slots since its last frame or reset
 }
 
@@ -30,7 +30,7 @@ spec fn History.cold(id: BoardId) -> History {
     id,
     spoke: nobody,
     heard: nobody,
-    has_dropped_out: true,
+    has_gone_silent: true,
     slots_listened: 0,
   }
 }
@@ -45,7 +45,7 @@ spec fn History.after(self, faults: Faults) -> History {
     id: @id,
     spoke: if is_sent { @spoke.plus(owner) } else { @spoke.minus(owner) },
     heard: if is_heard { @heard.plus(owner) } else { @heard.minus(owner) },
-    has_dropped_out: is_reset or if owner == @id { not is_sent } else { @has_dropped_out },
+    has_gone_silent: is_reset or if owner == @id { not is_sent } else { @has_gone_silent },
     slots_listened: if is_reset or (owner == @id and is_sent) { 0 } else { @slots_listened + 1 },
   }
 }
@@ -100,7 +100,7 @@ pub proof fn a_board_listens_before_it_rejoins(
 ) {
   spec history = history_of(id, run)
   spec sends = history.bus.owner == id and history.bus.next_frame(faults) is not none
-  claim if sends and history.has_dropped_out { history.slots_listened >= 4 }
+  claim if sends and history.has_gone_silent { history.slots_listened >= 4 }
 
   // Any sender has counted just the frames that reached it in the round before.
   claim if sends and peer != id {
@@ -115,7 +115,7 @@ spec fn History.has_listened(self, peer: BoardId) -> Bool {
   board = @bus.board(@id)
   slots_passed = @id.next().slots_until(@bus.owner)
   has_peer_passed = @id.next().slots_until(peer) < slots_passed
-  @has_dropped_out == (board.mode != :member)
+  @has_gone_silent == (board.mode != :member)
     and @slots_listened >= (if board.mode == :listening { 1 + slots_passed } else { 0 })
     and (board.mode == :restarting
       or not has_peer_passed
