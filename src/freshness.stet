@@ -1,7 +1,6 @@
-// Proves that no drink counts on a board that was silent in its last slot. The proof is an
-// induction over the slots of one board, whatever it hears. history.stet applies it to the bus.
+// Proves that a slot keeps one board's list fresh, whatever it hears: a sender lists no board that
+// was silent in its last slot. history.stet applies this to whole runs.
 import ./board { Board, Frame }
-import ./drinks { Drink }
 import ./roster { BoardId }
 
 // History that a board doesn't keep: whether it heard, or sent, a frame in `peer`'s last slot.
@@ -15,10 +14,6 @@ pub spec fn is_fresh(board: Board, owner: BoardId, last: LastSlot) -> Bool {
     or (board.mode == :listening and owner.slots_until(last.peer) < owner.slots_until(board.id))
 }
 
-pub proof fn a_reset_board_is_fresh(id: BoardId, owner: BoardId, last: LastSlot) {
-  claim is_fresh(Board.new(id), owner, last)
-}
-
 pub proof fn a_slot_keeps_it_fresh(before: Board, owner: BoardId, heard: Frame?, last: LastSlot) {
   require is_fresh(before, owner, last)
 
@@ -30,10 +25,4 @@ pub proof fn a_slot_keeps_it_fresh(before: Board, owner: BoardId, heard: Frame?,
 
   spec now = if owner == last.peer { LastSlot { peer: owner, had_frame } } else { last }
   claim is_fresh(before.after_slot(owner, heard), owner.next(), now)
-}
-
-pub proof fn its_drinks_are_fresh(board: Board, owner: BoardId, last: LastSlot, drink: Drink) {
-  require is_fresh(board, owner, last)
-
-  claim if drinks.is_available(board, drink) and drink.needs.has(last.peer) { last.had_frame }
 }
