@@ -85,7 +85,18 @@ spec fn Watch.after_slot(self, faults: Faults) -> Watch {
 
 // Once a board stops a drink or fails to begin it, that board never takes it up again, and from
 // three slots later no board is making it.
-pub proof fn a_failed_drink_stops_everywhere(
+pub proof fn a_failed_drink_stops_everywhere(id: BoardId, drink: Drink, run: [Step]) {
+  spec watch = watch_of(id, drink, run)
+  claim if watch.slots_since_failing is some(slots) {
+    not is_making(watch.bus, id, drink) and (slots < 3 or nobody_makes(watch.bus, drink))
+  }
+
+  every_run_is_safe(id, drink, run)
+  if has_dropped_out(watch.bus, id, drink) { dropout.a_dropout_makes_nothing(watch.bus, id, drink) }
+}
+
+// A new order for the drink starts the watch again, but gives no board longer on the old one.
+pub proof fn no_order_prolongs_a_failed_drink(
   id: BoardId,
   drink: Drink,
   run: [Step],
@@ -93,20 +104,14 @@ pub proof fn a_failed_drink_stops_everywhere(
   later: [Step],
 ) {
   spec watch = watch_of(id, drink, run)
-  claim if watch.slots_since_failing is some(slots) {
-    not is_making(watch.bus, id, drink) and (slots < 3 or nobody_makes(watch.bus, drink))
-  }
-
-  // A new order for the drink starts the watch again, but gives no board longer on the old one.
   claim if watch.slots_since_failing is some(slots)
       and keeps_making(watch.bus, peer, drink, later) {
     slots + slot_count(later) < 3
   }
 
   every_run_is_safe(id, drink, run)
-  if has_dropped_out(watch.bus, id, drink) { dropout.a_dropout_makes_nothing(watch.bus, id, drink) }
   if watch.slots_since_failing is not none and keeps_making(watch.bus, peer, drink, later) {
-    no_order_puts_off_the_stop(watch, peer, later)
+    every_run_nears_the_stop(watch, peer, later)
   }
 }
 
@@ -125,7 +130,7 @@ spec fn will_stop(bus: Bus, id: BoardId, peer: BoardId, drink: Drink) -> Bool {
       or (id == :panel and peer != :panel and not dropout.is_led(bus, drink)))
 }
 
-proof fn no_order_puts_off_the_stop(watch: Watch, peer: BoardId, later: [Step]) {
+proof fn every_run_nears_the_stop(watch: Watch, peer: BoardId, later: [Step]) {
   require watch.is_safe(), watch.slots_since_failing is not none
   require keeps_making(watch.bus, peer, watch.drink, later)
 
@@ -135,7 +140,7 @@ proof fn no_order_puts_off_the_stop(watch: Watch, peer: BoardId, later: [Step]) 
 
   if later.last() is some(last) {
     earlier = later[..later.size - 1]
-    no_order_puts_off_the_stop(watch, peer, earlier)
+    every_run_nears_the_stop(watch, peer, earlier)
     a_step_nears_the_stop(runs.after_run(watch.bus, earlier), last, watch.id, peer, watch.drink)
   }
 }
