@@ -1,11 +1,14 @@
 // Proves that timed drinks stop safely and are served whole, for every run of the simulated bus,
 // with any faults, orders and presses of the stop button.
 import ./bus { Bus, Faults }
+import ./button
 import ./drinks { Drink }
-import ./dropout { has_dropped_out, is_making, nobody_makes }
+import ./dropout { has_dropped_out }
+import ./following { follows_the_panel, is_listed_fairly }
 import ./job { Rounds }
 import ./roster { BoardId }
 import ./runs { Step }
+import ./slot_facts { is_led, is_making, nobody_makes }
 
 // The bus at the end of a run, with what an onlooker has noted about one board, `id`, since the
 // panel last started a timed order for `drink`.
@@ -125,9 +128,9 @@ spec fn keeps_making(start: Bus, id: BoardId, drink: Drink, run: [Step]) -> Bool
 
 // The next slot of board `id` will take `peer` off the drink.
 spec fn will_stop(bus: Bus, id: BoardId, peer: BoardId, drink: Drink) -> Bool {
-  dropout.follows_the_panel(bus, peer)
+  follows_the_panel(bus, peer)
     and (has_dropped_out(bus, id, drink)
-      or (id == :panel and peer != :panel and not dropout.is_led(bus, drink)))
+      or (id == :panel and peer != :panel and not is_led(bus, drink)))
 }
 
 proof fn every_run_nears_the_stop(watch: Watch, peer: BoardId, later: [Step]) {
@@ -155,7 +158,7 @@ proof fn a_step_nears_the_stop(bus: Bus, step: Step, id: BoardId, peer: BoardId,
     == bus.owner.slots_until(id) - if step is :slot(_) { 1 } else { 0 }
 
   if step is :slot(faults) {
-    dropout.it_keeps_following_the_panel(bus, faults, peer)
+    following.it_keeps_following_the_panel(bus, faults, peer)
     if has_dropped_out(bus, id, drink) {
       if id == bus.owner {
         dropout.a_dropouts_slot_stops_everyone(bus, faults, drink)
@@ -163,9 +166,9 @@ proof fn a_step_nears_the_stop(bus: Bus, step: Step, id: BoardId, peer: BoardId,
         dropout.a_dropout_lasts_until_its_slot(bus, faults, id, drink)
       }
     } else if bus.owner == :panel {
-      dropout.the_panels_slot_ends_it(bus, faults, peer, drink)
+      button.the_panels_slot_ends_it(bus, faults, peer, drink)
     } else {
-      dropout.job_after_slot(bus, faults, :panel)
+      slot_facts.job_after_slot(bus, faults, :panel)
     }
   }
 }
@@ -180,9 +183,9 @@ spec fn Watch.is_spreading(self) -> Bool {
 }
 
 spec fn Watch.is_safe(self) -> Bool {
-  dropout.is_listed_fairly(@bus, @id)
+  is_listed_fairly(@bus, @id)
     and @is_spreading()
-    and every peer: BoardId { dropout.follows_the_panel(@bus, peer) }
+    and every peer: BoardId { follows_the_panel(@bus, peer) }
 }
 
 proof fn every_run_is_safe(id: BoardId, drink: Drink, run: [Step]) {
@@ -194,11 +197,11 @@ proof fn every_run_is_safe(id: BoardId, drink: Drink, run: [Step]) {
     every_run_is_safe(id, drink, earlier)
     match last {
       :slot(faults) => {
-        prove every peer: BoardId { dropout.follows_the_panel(watch.bus.after(faults), peer) } by {
-          dropout.it_keeps_following_the_panel(watch.bus, faults, peer)
+        prove every peer: BoardId { follows_the_panel(watch.bus.after(faults), peer) } by {
+          following.it_keeps_following_the_panel(watch.bus, faults, peer)
         }
 
-        dropout.it_stays_listed_fairly(watch.bus, faults, id)
+        following.it_stays_listed_fairly(watch.bus, faults, id)
         a_slot_keeps_it_spreading(watch, faults)
       }
       :order(ordered, rounds) => an_order_keeps_it_safe(watch, ordered, rounds)
@@ -226,16 +229,16 @@ proof fn a_slot_keeps_it_spreading(watch: Watch, faults: Faults) {
 
   Watch { bus, id, drink, .. } = watch
   if id == :panel and (bus.job(id).stage == :stopping(drink) or not is_making(bus, id, drink)) {
-    dropout.the_panels_stop_reaches_everyone(bus, faults, drink)
+    button.the_panels_stop_reaches_everyone(bus, faults, drink)
   } else if watch.slots_since_failing is none {
-    dropout.job_after_slot(bus, faults, id)
+    slot_facts.job_after_slot(bus, faults, id)
     if bus.next_outcome(faults).event(id) is some(:stops(stopped, _)) and stopped == drink {
       dropout.stopping_is_dropping_out(bus, faults, id, drink)
     } else if watch.fails_in(faults) {
-      dropout.failing_to_begin_is_dropping_out(bus, faults, id, drink)
+      following.failing_to_begin_is_dropping_out(bus, faults, id, drink)
     }
   } else if nobody_makes(bus, drink) {
-    dropout.a_stopped_drink_stays_stopped(bus, faults, drink)
+    slot_facts.a_stopped_drink_stays_stopped(bus, faults, drink)
   } else if id == bus.owner {
     dropout.a_dropouts_slot_stops_everyone(bus, faults, drink)
   } else {
@@ -317,15 +320,13 @@ proof fn a_slot_keeps_it_on_schedule(watch: Watch, faults: Faults) {
   Watch { bus, id, drink, .. } = watch
   now = bus.after(faults)
   if is_making(now, :panel, drink) {
-    dropout.job_after_slot(bus, faults, :panel)
-    dropout.job_after_slot(bus, faults, id)
-    dropout.only_the_panel_names_a_drink(bus, faults)
-    dropout.list_after_slot(bus, faults, :panel)
-    dropout.list_after_slot(bus, faults, id)
-    if bus.owner == :panel { dropout.the_panel_remembers_its_frame(bus, faults) }
-    if id != :panel and not dropout.is_led(bus, drink) {
-      dropout.a_new_drink_is_unmade(bus, id, drink)
-    }
+    slot_facts.job_after_slot(bus, faults, :panel)
+    slot_facts.job_after_slot(bus, faults, id)
+    slot_facts.only_the_panel_names_a_drink(bus, faults)
+    slot_facts.list_after_slot(bus, faults, :panel)
+    slot_facts.list_after_slot(bus, faults, id)
+    if bus.owner == :panel { slot_facts.the_panel_remembers_its_frame(bus, faults) }
+    if id != :panel and not is_led(bus, drink) { following.a_new_drink_is_unmade(bus, id, drink) }
 
     if id == bus.owner and has_dropped_out(bus, id, drink) {
       dropout.a_dropouts_slot_stops_everyone(bus, faults, drink)
@@ -341,9 +342,9 @@ proof fn serving_needs_everyone(watch: Watch, faults: Faults) {
   claim watch.id == :panel or watch.slots_worked == 4 * watch.rounds
 
   Watch { bus, id, drink, .. } = watch
-  dropout.job_after_slot(bus, faults, :panel)
-  dropout.job_after_slot(bus, faults, id)
-  dropout.only_the_panel_names_a_drink(bus, faults)
+  slot_facts.job_after_slot(bus, faults, :panel)
+  slot_facts.job_after_slot(bus, faults, id)
+  slot_facts.only_the_panel_names_a_drink(bus, faults)
   prove bus.job(:panel).stage == :finishing(drink) and bus.owner == :grinder
 
   // Stopping comes before serving, so even the last slot can still show a dropout.
@@ -364,7 +365,7 @@ pub proof fn a_stopped_drink_is_never_served(drink: Drink, run: [Step], faults: 
   }
 
   every_run_heeds_the_button(drink, run)
-  dropout.job_after_slot(watch.bus, faults, :panel)
+  slot_facts.job_after_slot(watch.bus, faults, :panel)
 }
 
 proof fn every_run_heeds_the_button(drink: Drink, run: [Step]) {
@@ -377,7 +378,7 @@ proof fn every_run_heeds_the_button(drink: Drink, run: [Step]) {
     earlier = run[..run.size - 1]
     every_run_heeds_the_button(drink, earlier)
     if last is :slot(faults) {
-      dropout.job_after_slot(watch_of(:panel, drink, earlier).bus, faults, :panel)
+      slot_facts.job_after_slot(watch_of(:panel, drink, earlier).bus, faults, :panel)
     }
   }
 }
@@ -400,5 +401,5 @@ pub proof fn a_delayed_drink_is_reported(drink: Drink, run: [Step], faults: Faul
     == (watch.bus.owner == :panel and is_making(now.bus, :panel, drink) and now.frames == 0)
 
   every_run_is_on_schedule(:panel, drink, run)
-  dropout.job_after_slot(watch.bus, faults, :panel)
+  slot_facts.job_after_slot(watch.bus, faults, :panel)
 }
