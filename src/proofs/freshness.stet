@@ -1,7 +1,7 @@
 // Proves that a slot keeps one board's list fresh, whatever it hears: a sender lists no board that
 // was silent in its last slot. history.stet applies this to whole runs.
-import ./board { Board, Frame }
-import ./roster { BoardId }
+import ../board { Board, Frame }
+import ../roster { BoardId }
 
 // History that a board doesn't keep: whether it heard, or sent, a frame in `peer`'s last slot.
 pub data LastSlot { peer: BoardId, had_frame: Bool }

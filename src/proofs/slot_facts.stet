@@ -1,8 +1,8 @@
 // The terms that the proofs about drinks share, and general facts about one slot of the bus.
-import ./board { Board, Frame }
-import ./bus { Bus, Faults }
-import ./drinks { Drink }
-import ./roster { BoardId, nobody }
+import ../board { Board, Frame }
+import ../bus { Bus, Faults }
+import ../drinks { Drink }
+import ../roster { BoardId, nobody }
 
 pub spec fn can_make(board: Board, drink: Drink) -> Bool {
   board.mode == :member and drink.needs.difference(board.live) == nobody

@@ -1,9 +1,9 @@
 // Proves the rules that look back over earlier slots, for every run of the simulated bus.
-import ./board { Mode }
-import ./bus { Bus, Faults }
-import ./drinks { Drink }
+import ../board { Mode }
+import ../bus { Bus, Faults }
+import ../drinks { Drink }
+import ../roster { BoardId, Roster, nobody }
 import ./freshness { LastSlot }
-import ./roster { BoardId, Roster, nobody }
 
 // The bus at the end of a run, with what an onlooker has noted about one board, `id`.
 pub spec data History {

@@ -12,13 +12,13 @@
 // 5, and in serving.stet for the others.
 part watch, stopping, serving
 
-import ./bus { Bus, Faults }
+import ../bus { Bus, Faults }
+import ../drinks { Drink }
+import ../job { Rounds }
+import ../roster { BoardId }
 import ./button
-import ./drinks { Drink }
 import ./dropout { has_dropped_out }
 import ./following { follows_the_panel, is_listed_fairly }
-import ./job { Rounds }
-import ./roster { BoardId }
 import ./runs { Step }
 import ./slot_facts { is_led, is_making, nobody_makes }
 

@@ -1,10 +1,10 @@
 // Proves how a stop by the button reaches the other boards. No board drops out of the drink then,
 // so it's the panel's next slot that takes everyone off it.
-import ./bus { Bus, Faults }
-import ./drinks { Drink }
+import ../bus { Bus, Faults }
+import ../drinks { Drink }
+import ../roster { BoardId }
 import ./dropout { has_dropped_out }
 import ./following { follows_the_panel }
-import ./roster { BoardId }
 import ./slot_facts { heard, is_led, is_making, nobody_makes }
 
 // In the panel's slot, a board leaves a drink that's no longer led, whatever it hears.

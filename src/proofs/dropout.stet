@@ -2,9 +2,9 @@
 // with a drink has been reset, or has dropped a board since its own slot. So its next slot is empty
 // or has a frame without that board, and nobody can have both of them on a list after that.
 // safety.stet applies this to whole runs.
-import ./bus { Bus, Faults }
-import ./drinks { Drink }
-import ./roster { BoardId, Roster, nobody }
+import ../bus { Bus, Faults }
+import ../drinks { Drink }
+import ../roster { BoardId, Roster, nobody }
 import ./slot_facts { can_make, is_making, nobody_makes }
 
 // The drink needs the board, whose next slot will show that it isn't making it.

@@ -1,11 +1,11 @@
 // Runs that have orders and presses of the stop button between their slots. This proves that those
 // change nothing but the drinks, so what history.stet and recovery.stet prove of the boards holds
 // for these runs too.
-import ./board
-import ./bus { Bus, Faults }
-import ./drinks { Drink }
-import ./job { Rounds }
-import ./roster { BoardId }
+import ../board
+import ../bus { Bus, Faults }
+import ../drinks { Drink }
+import ../job { Rounds }
+import ../roster { BoardId }
 
 pub type Step = slot(Faults) | order(Drink, Rounds?) | press
 

@@ -4,9 +4,9 @@
 // 1. The senders fall into groups. Each group has one list, which names just that group.
 // 2. A group can only send while it's the majority, so at most one is left.
 // 3. The listeners hear just that group, and join it.
-import ./board { Board, Frame, Mode }
-import ./bus { Bus, Faults }
-import ./roster { BoardId, Roster, everyone, nobody }
+import ../board { Board, Frame, Mode }
+import ../bus { Bus, Faults }
+import ../roster { BoardId, Roster, everyone, nobody }
 
 pub proof fn the_bus_recovers(start: Bus, slots: Int, id: BoardId) {
   spec bus = after_calm(start, slots)

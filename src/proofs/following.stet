@@ -1,10 +1,10 @@
 // Proves that the other boards follow the panel, a slot at a time. Each works only on the drink
 // that the panel last named, and one that fails to begin a named drink has dropped out of it.
-import ./bus { Bus, Faults }
-import ./drinks { Drink }
+import ../bus { Bus, Faults }
+import ../drinks { Drink }
+import ../roster { BoardId, Roster }
 import ./dropout { has_dropped_out }
 import ./freshness { LastSlot }
-import ./roster { BoardId, Roster }
 import ./slot_facts { can_make, heard, is_led, is_making, next_named }
 
 // Unless the panel has been reset since its last slot, the board works only on the drink that it
@@ -36,6 +36,10 @@ pub proof fn it_keeps_following_the_panel(bus: Bus, faults: Faults, id: BoardId)
       }
     } else if not drinks.is_available(now.board(:panel), drink) {
       dropout.stopping_is_dropping_out(bus, faults, :panel, drink)
+    } else if bus.owner == :panel {
+      // The board is working after this frame, so the frame named its drink.
+      prove bus.next_frame(faults)?.drink == drink
+      slot_facts.the_panel_remembers_its_frame(bus, faults)
     }
   }
 }
