@@ -2,6 +2,7 @@
 # Checks that tens of thousands of options add little to a long run of the built program, $PROGRAM.
 # It goes by processor time, which other work on the machine hardly changes.
 set -eu
+. "$(dirname "$0")/common.sh"
 
 # Times a quick run, and allows later runs twice as long, plus a second or two.
 set_limit() {
@@ -13,7 +14,7 @@ set_limit() {
 expect_quick() {
   options=$(cat "$2")
   (ulimit -t "$limit"; exec "$PROGRAM" -n "$1" $options > /dev/null) ||
-    { echo "$1 slots with $2 failed, or took over $limit s"; exit 1; }
+    fail "$1 slots with $2 failed, or took over $limit s"
 }
 
 set_limit -n 2000000
@@ -22,7 +23,7 @@ expect_quick 2000000 regular_orders
 
 "$PROGRAM" -n 2000000 --miss-rate 0.008 |
   awk '$1 != "*" { slot = $1 } $3 == "misses" { print "--miss=" $2 "@" slot }' > noted_misses
-[ "$(wc -l < noted_misses)" -eq 46749 ] || { echo "the noted misses have changed"; exit 1; }
+[ "$(wc -l < noted_misses)" -eq 46749 ] || fail "the noted misses have changed"
 expect_quick 2000000 noted_misses
 
 seq -f '--reset=pump@%.0f' 0 50 1999999 > regular_resets
@@ -31,9 +32,7 @@ expect_quick 2000000 regular_resets
 # Prints 40,000 of one option for 500,000 slots. Their ranges are short, overlap widely or run far
 # past the last slot.
 draw_options() {
-  awk -v option="$1" -v arrangement="$2" '
-    function below(limit) { state = state * 16807 % 2147483647; return state % limit }
-
+  draw 1 '
     function first_slot(i) {
       if (arrangement == "rising") return 12 * i
       if (arrangement == "falling") return 499999 - 12 * i
@@ -43,18 +42,16 @@ draw_options() {
     function value(slot,    kind) {
       kind = below(3)
       if (option == "stop") return slot
-      if (option == "order") return drink[1 + below(4)] "@" slot (kind ? "+" kind : "")
+      if (option == "order") return any_drink() "@" slot (kind ? "+" kind : "")
       return boards[1 + below(5)] "@" slot "-" \
         (kind ? slot + below(kind == 1 ? 4 : 500000) : "9223372036854775807")
     }
 
     BEGIN {
-      state = 1
       split("boiler pump grinder panel all", boards)
-      split("espresso tea milk water", drink)
       for (i = 0; i < 40000; i++) print "--" option "=" value(first_slot(i))
     }
-  '
+  ' -v option="$1" -v arrangement="$2"
 }
 
 set_limit -n 500000

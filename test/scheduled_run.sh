@@ -2,12 +2,11 @@
 # Runs the built program, $PROGRAM, with faults and orders that this script chooses, so model.awk
 # works out the whole table without taking anything from it.
 set -eu
+. "$(dirname "$0")/common.sh"
 
 # Prints overlapping spells in no order, and an order for each slot.
 events() {
-  awk -v state="$1" '
-    function below(limit) { state = state * 16807 % 2147483647; return state % limit }
-
+  draw "$1" '
     function spell(option, longest,    first) {
       first = below(2000)
       printf "%s %s@%d-%d ", option, boards[1 + below(8)], first, first + below(longest)
@@ -15,10 +14,9 @@ events() {
 
     BEGIN {
       split("boiler pump grinder panel boiler,pump pump,panel panel,grinder,boiler all", boards)
-      split("espresso tea milk water", drink)
       for (i = 0; i < 150; i++) spell("--miss", 4)
       for (i = 0; i < 50; i++) spell("--reset", 6)
-      for (slot = 0; slot < 2000; slot++) printf "--order %s@%d ", drink[1 + below(4)], slot
+      for (slot = 0; slot < 2000; slot++) printf "--order %s@%d ", any_drink(), slot
     }
   '
 }
@@ -28,9 +26,9 @@ for seed in 1 2 3; do
     options="$start $(events "$seed")"
     "$PROGRAM" --slots 2000 $options > table
     awk -v options="$options" -f "$(dirname "$0")/model.awk" table > checked
-    [ "$(grep -vc '\*' checked)" -eq 2000 ] || { echo "seed $seed: slots are missing"; exit 1; }
+    [ "$(grep -vc '\*' checked)" -eq 2000 ] || fail "seed $seed: slots are missing"
     for note in starts ': missing' 'off the bus' 'goes quiet' 'stays quiet' joins misses reset; do
-      grep -q "$note" checked || { echo "seed $seed: no line says '$note'"; exit 1; }
+      grep -q "$note" checked || fail "seed $seed: no line says '$note'"
     done
   done
 done

@@ -3,28 +3,22 @@
 # button. model.awk works out every line from the faults. Then the drinks' safety is checked against
 # nothing but the printed table.
 set -eu
+. "$(dirname "$0")/common.sh"
 
 slots=100000
 
-# Prints orders in no order, of which one in five takes no time.
-orders=$(awk -v slots=$slots '
-  function below(limit) { state = state * 16807 % 2147483647; return state % limit }
-
-  BEGIN {
-    state = 1
-    split("espresso tea milk water", drink)
-    for (i = 0; i < 15000; i++) {
-      rounds = below(5)
-      printf "--order %s@%d%s\n", drink[1 + below(4)], below(slots), rounds ? "+" rounds : ""
-    }
+# Orders in no order, of which one in five takes no time.
+orders=$(draw 1 'BEGIN {
+  for (i = 0; i < 15000; i++) {
+    rounds = below(5)
+    printf "--order %s@%d%s\n", any_drink(), below(slots), rounds ? "+" rounds : ""
   }
-')
+}' -v slots=$slots)
 
-# Prints presses of the stop button in no order, some of them in the same slot.
-presses=$(awk -v slots=$slots 'BEGIN {
-  state = 2
-  for (i = 0; i < 10000; i++) { state = state * 48271 % 2147483647; print "--stop", state % slots }
-}')
+# Presses of the stop button in no order, some of them in the same slot.
+presses=$(draw 2 'BEGIN {
+  for (i = 0; i < 10000; i++) print "--stop", below(slots)
+}' -v slots=$slots)
 
 # Prints the table without its notes on drinks, and with every drink in lower case.
 without_drinks() {
@@ -42,9 +36,9 @@ check_run() {
 
   echo "$events" > events
   awk -v options_file=events -v noisy=1 -f "$(dirname "$0")/model.awk" table > checked
-  [ "$(grep -c '^ *[0-9]' checked)" -eq $slots ] || { echo "$noise: slots are missing"; exit 1; }
+  [ "$(grep -c '^ *[0-9]' checked)" -eq $slots ] || fail "$noise: slots are missing"
   for note in begins ends serves 'busy with' 'pump refuses' 'stops.*missing' 'stops.*off the'; do
-    grep -q "$note" checked || { echo "$noise: no line says '$note'"; exit 1; }
+    grep -q "$note" checked || fail "$noise: no line says '$note'"
   done
 
   awk '
@@ -111,6 +105,6 @@ check_run() {
 for rates in "--miss-rate 0.02 --reset-rate 0.005" "--miss-rate 0.1 --reset-rate 0.01 --seed 2"; do
   check_run "$rates" "$orders"
   check_run "$rates" "$orders $presses"
-  grep -q 'stop button' checked || { echo "$rates: the button stopped nothing"; exit 1; }
-  grep -q delays checked || { echo "$rates: no drink had to wait"; exit 1; }
+  grep -q 'stop button' checked || fail "$rates: the button stopped nothing"
+  grep -q delays checked || fail "$rates: no drink had to wait"
 done
