@@ -15,3 +15,20 @@ draw() (
     function any_drink() { return drinks[1 + below(4)] }
   '"$program"
 )
+
+# run_against_model SLOTS OPTION...
+# Runs the program, and expects every line to be the model's. It leaves them in the file `table`.
+run_against_model() {
+  printf '%s\n' --slots "$@" > options
+  "$PROGRAM" --slots "$@" > table
+  awk -v options_file=options -f "$tests/model.awk" table
+  [ "$(grep -c '^ *[0-9]' table)" -eq "$1" ] || fail "the table doesn't have $1 slots"
+}
+
+# expect_notes PATTERN...
+# Expects a note in `table` for each pattern, to show that the run reached those cases.
+expect_notes() {
+  for note in "$@"; do
+    grep -q "\* .*$note" table || fail "no note says '$note'"
+  done
+}

@@ -2,6 +2,7 @@
 # Runs the built program, $PROGRAM, for a million noisy slots. model.awk works out every list, count
 # and answer from the faults. Then the rules are checked against nothing but the printed table.
 set -eu
+. "$(dirname "$0")/common.sh"
 
 # Orders each drink in each of 100 slots, which fall all through the run and are out of order.
 orders=$(awk 'BEGIN {
@@ -12,8 +13,8 @@ orders=$(awk 'BEGIN {
   }
 }')
 
-"$PROGRAM" --slots 1000000 --miss-rate 0.08 --reset-rate 0.01 --seed 7 $orders |
-  awk -v options="$orders" -v noisy=1 -f "$(dirname "$0")/model.awk" | awk '
+run_against_model 1000000 --miss-rate 0.08 --reset-rate 0.01 --seed 7 $orders
+awk '
   function broken(rule) { print "slot " slots ": " rule ": " $0; failed = 1; exit 1 }
 
   BEGIN {
@@ -77,4 +78,4 @@ orders=$(awk 'BEGIN {
       exit 1
     }
   }
-'
+' table

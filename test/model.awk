@@ -1,9 +1,8 @@
 # A plain model of the boards, written from SPEC.md, README.md and NOTES.md. It works out every line
-# of the command's table from the faults and orders, and passes each slot on only if it matches.
+# of the command's table from the faults and orders, and fails at the first slot that differs.
 #
-#   options       the command's options. It reads --cold, --miss, --reset, --order and --stop
-#   options_file  a file of more options, if they're too long for one argument
-#   noisy         1 if the faults are random, so that it has to take them from the table's own notes
+# Set `options_file` to a file of the command's options, with a word on each line. If they ask for
+# random faults, it has to take the faults from the table's own notes.
 
 BEGIN {
   split("boiler pump grinder panel", name)
@@ -12,12 +11,12 @@ BEGIN {
   needs["espresso"] = "BPGN"; needs["tea"] = "BP-N"; needs["milk"] = "B--N"; needs["water"] = "-P-N"
   for (b = 1; b <= 4; b++) { number[name[b]] = b; start(b, "member", "BPGN"); agreeing[b] = 5 - b }
 
-  if (options_file) while ((getline line < options_file) > 0) options = options " " line
-  words = split(options, word)
+  while ((getline line < options_file) > 0) word[++words] = line
   for (w = 1; w <= words; w++) {
     if (word[w] == "--cold") for (b = 1; b <= 4; b++) start(b, "restarting", "----")
     if (word[w] == "--miss") schedule(misses, word[w + 1])
     if (word[w] == "--reset") schedule(resets, word[w + 1])
+    if (word[w] == "--miss-rate" || word[w] == "--reset-rate") noisy = 1
     if (word[w] == "--stop") presses[word[w + 1]] = 1
     if (word[w] == "--order") {
       split(word[w + 1], part, "@")
@@ -225,7 +224,6 @@ function check_slot(is_last,    expected) {
     exit 1
   }
 
-  printf "%s", printed
   printed = ""
   slot++
 }

@@ -23,12 +23,8 @@ events() {
 
 for seed in 1 2 3; do
   for start in "" --cold; do
-    options="$start $(events "$seed")"
-    "$PROGRAM" --slots 2000 $options > table
-    awk -v options="$options" -f "$(dirname "$0")/model.awk" table > checked
-    [ "$(grep -vc '\*' checked)" -eq 2000 ] || fail "seed $seed: slots are missing"
-    for note in starts ': missing' 'off the bus' 'goes quiet' 'stays quiet' joins misses reset; do
-      grep -q "$note" checked || fail "seed $seed: no line says '$note'"
-    done
+    echo "seed $seed $start"
+    run_against_model 2000 $start $(events "$seed")
+    expect_notes starts ': missing' 'off the bus' 'goes quiet' 'stays quiet' joins misses reset
   done
 done

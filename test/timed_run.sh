@@ -28,18 +28,12 @@ without_drinks() {
 
 check_run() {
   noise=$1 events=$2
-  "$PROGRAM" --slots $slots $noise $events > table
+  run_against_model $slots $noise $events
+  expect_notes begins ends serves 'busy with' 'pump refuses' 'stops.*missing' 'stops.*off the'
 
   # Drinks and the button change no list, count, vote or random fault.
   "$PROGRAM" --slots $slots $noise | without_drinks > plain
   without_drinks < table | cmp - plain
-
-  echo "$events" > events
-  awk -v options_file=events -v noisy=1 -f "$(dirname "$0")/model.awk" table > checked
-  [ "$(grep -c '^ *[0-9]' checked)" -eq $slots ] || fail "$noise: slots are missing"
-  for note in begins ends serves 'busy with' 'pump refuses' 'stops.*missing' 'stops.*off the'; do
-    grep -q "$note" checked || fail "$noise: no line says '$note'"
-  done
 
   awk '
     function broken(rule) { print "slot " slot ": " rule ": " $0; exit 1 }
@@ -99,12 +93,12 @@ check_run() {
     }
 
     $3 == "starts" { ordered_cup = cup; frames = 0; for (b = 1; b <= 3; b++) worked[b] = 0 }
-  ' checked
+  ' table
 }
 
 for rates in "--miss-rate 0.02 --reset-rate 0.005" "--miss-rate 0.1 --reset-rate 0.01 --seed 2"; do
+  echo "$rates"
   check_run "$rates" "$orders"
   check_run "$rates" "$orders $presses"
-  grep -q 'stop button' checked || fail "$rates: the button stopped nothing"
-  grep -q delays checked || fail "$rates: no drink had to wait"
+  expect_notes 'stop button' delays
 done
