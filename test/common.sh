@@ -32,3 +32,7 @@ expect_notes() {
     grep -q "\* .*$note" table || fail "no note says '$note'"
   done
 }
+
+# check_table RULES_FILE
+# Checks rules against nothing but `table`.
+check_table() { awk -f "$tests/read_table.awk" -f "$tests/$1" table; }
