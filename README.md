@@ -1,13 +1,30 @@
 # Who Is on the Bus
 
-An espresso machine's boiler, pump, grinder and panel boards share one wire and speak in fixed
-slots. Each frame carries the sender's list of live boards. A board counts the frames that agree and
-disagree with its own list, and unless the agreeing ones win, it goes quiet and listens for a round
-before it rejoins. This command simulates missed frames and resets, and prints every board's list
-and drinks, slot by slot. It also shows how a drink that takes time stops when it loses a board, or
-when someone presses the stop button.
+An espresso machine's boiler, pump, grinder and panel boards have to agree on which of them are
+working, so that no drink counts on a board that has failed. This command is for the firmware
+engineers who write those boards. It simulates the rules that each board follows, so you can choose
+some faults and orders, and see what every board believes and does at each step.
+
+## How the boards agree
+The boards share one wire, the *bus*, and take turns on it. Each turn is a *slot*. A *round* is four
+slots: the boiler's, the pump's, the grinder's and the panel's. In its own slot a board sends a
+*frame*, which carries its *list* of the boards that it believes are working.
+
+A frame *agrees* if its list is the receiver's own list with the sender added. Each board counts the
+frames that agree and disagree, and that count is its *vote*. It sends in its next slot only if the
+agreeing frames, counting its own, outnumber the others. Otherwise it goes *quiet*, and listens for
+a round before it tries to rejoin. A board that isn't sending is *off the bus*.
+
+There are two kinds of fault. A board can *miss* a frame that the others hear, and a *deaf* board is
+one that misses every frame but can still send. Or a board can be *reset*, and forget all that it
+knew. It then waits for its own slot, lets that pass, and listens as a quiet board does.
+
+A board *offers* a drink if it's sending, and its list has every board that the drink needs. Every
+drink needs the panel. Water also needs the pump, milk the boiler, and tea both. Espresso needs all
+four boards.
 
 ## Running it
+Here the grinder misses one frame, and someone orders an espresso and a tea while it's off the bus.
 
     stet build
     tmp/main --slots 11 --miss grinder@3 --order espresso@7 --order tea@7
@@ -35,6 +52,19 @@ slot  owner    frame  boiler          pump            grinder         panel
       * grinder joins: 4 agreeing, 0 disagreeing
 ```
 
+Each row shows the boards after one slot. Take the row for slot 6:
+- The slot's owner is the grinder, and its frame is `none`, since it sent nothing. The note below
+  the row says why: it lost its vote. It had dropped the panel from its list when it missed the
+  panel's frame in slot 3, so the next two frames disagreed with it.
+- The boiler shows `BP-N 2:0 -tmw`. Its list, `BP-N`, has lost the grinder, whose slot was empty.
+  Since its own slot it has counted 2 agreeing frames, its own and the pump's, and 0 disagreeing
+  ones. It offers tea, milk and water, and the dash says that it doesn't offer espresso. The pump
+  and the panel are read in the same way.
+- The grinder shows `---- 1:0 quiet`. It has emptied its list, started its count again, and begun to
+  listen. A board that had been reset would show `restarting` until it began to listen.
+
+So the panel refuses the espresso in slot 7, and the grinder is back in slot 10.
+
 | Option | What it does |
 |-|-|
 | `-n`, `--slots 40` | Runs this many slots, numbered from 0. The default is 20. |
@@ -52,18 +82,16 @@ slot  owner    frame  boiler          pump            grinder         panel
 including an event that starts after the last slot, and 1 if the table couldn't be written. A closed
 pipe ends the command quietly, with 141.
 
-Every drink needs the panel. Water also needs the pump, milk the boiler, and tea both. Espresso
-needs all four boards.
-
-The rules that one board follows are in src/board.stet, src/drinks.stet and src/job.stet, and the
-simulated wire is in src/bus.stet. NOTES.md has the finer rules.
-
 ## Timed orders
-Here the pump dies in the first round of a tea, and the boiler stops three slots later.
+An order with `+` asks for a drink that takes some rounds, and that stops if it loses a board. Here
+the pump dies in the first round of a tea, and the boiler stops three slots later.
 
     tmp/main --slots 10 --order tea@2+3 --order milk@4 --reset pump@6
 
 ```
+Each board shows its list, agreeing:disagreeing frames and drinks after the slot.
+Lists: B boiler, P pump, G grinder, N panel. Drinks: e espresso, t tea, m milk, w water.
+
 slot  owner    frame  boiler          pump            grinder         panel
    0  boiler   BPGN   BPGN 1:0 etmw   BPGN 4:0 etmw   BPGN 3:0 etmw   BPGN 2:0 etmw
    1  pump     BPGN   BPGN 2:0 etmw   BPGN 1:0 etmw   BPGN 4:0 etmw   BPGN 3:0 etmw
@@ -101,9 +129,12 @@ Timed orders: 0 served, 1 stopped, 0 refused, 0 unfinished
   it end theirs. Three slots later, if it hasn't stopped, the panel serves the drink.
 
 A board's drink is a capital letter while it's making it. Orders come at the end of a slot, so the
-panel's capital first shows in the next row. A slot's notes go: faults, the vote, drinks from boiler
-to panel, then orders as given. A run with a timed order closes by counting each of those once, by
-what the panel did. Unfinished means that it's still making the drink.
+panel's capital first shows in the next row. A slot's notes give its faults first, then the vote,
+then the drinks from boiler to panel, and last the orders as they were given.
+
+A run with a timed order closes by counting each of those once, by what the panel did. Unfinished
+means that it's still making the drink. An order without `+` isn't counted, and since it takes no
+time and changes nothing, a later fault doesn't stop it.
 
 ## The stop button
 Here someone stops a tea, and orders milk instead.
@@ -111,6 +142,9 @@ Here someone stops a tea, and orders milk instead.
     tmp/main --slots 12 --order tea@2+5 --stop 5 --order milk@6+1
 
 ```
+Each board shows its list, agreeing:disagreeing frames and drinks after the slot.
+Lists: B boiler, P pump, G grinder, N panel. Drinks: e espresso, t tea, m milk, w water.
+
 slot  owner    frame  boiler          pump            grinder         panel
    0  boiler   BPGN   BPGN 1:0 etmw   BPGN 4:0 etmw   BPGN 3:0 etmw   BPGN 2:0 etmw
    1  pump     BPGN   BPGN 2:0 etmw   BPGN 1:0 etmw   BPGN 4:0 etmw   BPGN 3:0 etmw
@@ -159,94 +193,61 @@ A board knows only what it hears, so it can't do better in these cases.
   pump's slot is empty.
 
 ## What's proved
-A round is four slots, one for each board. A board *offers* the drinks whose letters the table shows
-for it. It *stops* a timed drink when a fault or the button cuts it short, and *ends* one when the
-panel's frame names none.
+These are the main promises. They're proved for every run of the simulated bus from a cold start,
+however long it is, and whatever its faults, orders and presses are.
 
-For any board, whatever it hears (src/board.stet, src/drinks.stet, src/job.stet):
-- It sends only in its own slot.
-- There it sends if agreeing frames outnumber disagreeing ones, counting its own, and otherwise it's
-  silent. After a reset, it counts nothing until its own slot, and lets that slot pass.
-- It counts a frame as agreeing just when the frame's list is its own list with the sender added. It
-  counts each sender at most once a round.
-- A listening board starts with no list. Before it judges the first frame that it hears, it copies
-  from it the boards that are still to send before its own slot. It keeps each of those until that
-  board's slot.
-- A listening board changes sides in just one case: it has heard only a board that's alone, and then
-  hears the first of a pair. It follows the pair, and recounts the lone frame as disagreeing.
-- It offers a drink just when it's sending and every required board is on its list. A board that's
-  alone on its list offers nothing.
-- The panel accepts an order just when it offers that drink and is making nothing, and, if the order
-  has no `+`, named no drink in its last slot.
-- Another board begins a drink just when it hears the panel name it, is required for it, offers it,
-  and was making nothing.
-- A board stops its drink as soon as it no longer offers it. The panel also stops in the slot of a
-  press, and gives the button as the reason only if it still offers the drink. Nothing else stops a
-  drink.
-- The panel names no drink in the slot of a press. A press while it's making nothing does nothing.
+1. **No two boards ever talk at once.** A board sends only in its own slot, and only if it wins its
+   vote. One that went quiet or was reset is up and silent for a whole round before it sends again,
+   counting the slot that it let pass.
+2. **The bus recovers once the faults stop.** After two rounds, the boards that are sending have the
+   same list, which names just them. After three, all four are back, and stay until the next fault.
+3. **No drink counts on a missing board.** A board starts or makes a drink only while it offers it.
+   It offers one only if it heard each other board that the drink needs in that board's last slot.
+4. **A timed drink that fails on one board stops on all of them.** Once a board that it needs stops
+   it or fails to begin it, that board never takes it up again, and three slots later no board is
+   making it. That includes a stop by the button. A new order is a new drink, and keeps no board on
+   the old one for longer.
+5. **A drink that's served is whole.** Every board that it needs worked on it for all the rounds
+   that were ordered, without a break, and nobody pressed the button after it started.
+6. **An order without `+` never starts while any board is making a drink.**
+7. **Orders and presses never disturb the bus.** They change no list, count or vote.
 
-For each slot of the simulated bus (src/bus.stet):
-- The slots come in order, no two boards send at once, and the frame on the wire is from the board
-  whose slot it is.
-- A board that's reset forgets everything and sends nothing. Every other board follows the rules
-  above, and hears the slot's frame unless it's told to miss it.
-- No board is ever making a drink while it's off the bus, or while its list lacks a required board.
+The proofs also say when a board must act, so one that did nothing wouldn't pass. They give exactly
+when a board sends, how it counts each frame and changes its list, and when it offers, begins or
+stops a drink. They give exactly when the panel takes an order or reports a delay, too.
 
-For every run from a cold start, of any length and with any misses and resets (src/history.stet):
-- A board that went quiet or was reset is up and silent for a whole round before it sends again.
-  That round may begin with the slot in which it went quiet.
-- When a board sends, it has counted every frame that reached it since its last slot, and no other.
-- No board starts a drink unless it heard each other required board in that board's last slot. One
-  of those may have been reset since, which only shows in its next slot.
-
-For every such run, with any orders and presses as well (src/safety.stet, src/runs.stet):
-- Once a required board stops a drink or fails to begin it, that board never takes it up again, and
-  three slots later no board is making it. That includes a stop by the button. A new timed order is
-  a new drink, even of the same kind, and doesn't keep any board on the old one for longer.
-- The panel serves a drink only if it named it once for each round ordered, and every other required
-  board made it for all those rounds without a break. It never serves one that a required board
-  stopped or failed to begin.
-- The panel never serves a drink if the stop button has been pressed since it started it.
-- An order without `+` never starts while any board is making a drink.
-- The panel reports a delay just when its slot leaves it making a drink that it hasn't named yet.
-- Orders and presses change no list, count or vote. So the other proofs here hold with them too.
-
-Once the faults stop, whatever state they left the bus in (src/recovery.stet):
-- After two rounds, every board that's sending has the same list, which names just those boards.
-  Until then, two boards may offer different drinks.
-- After three rounds, all four are sending, with all four on their lists. They stay so until the
-  next fault.
-
-What the proofs leave out:
-- They cover the simulated bus, whose only faults are missed frames and resets. They take each
-  drink's required boards as given, and say nothing about reading options or printing the table.
-- While faults go on, they don't promise that the lists agree, or that the right board goes quiet. A
-  board that hears nothing at all keeps sending.
-- The rules on making, stopping and serving are about timed drinks. An order without `+` is only
-  checked at the panel, which may start it while a required board is restarting.
+The proofs leave some things out:
+- They take the boards that each drink needs as given, and say nothing about reading options or
+  printing the table.
+- Until two rounds after the last fault, they don't promise that the lists agree, or that the right
+  board goes quiet. A deaf board keeps sending.
+- A reset only shows in that board's next slot. Until then the panel may start a drink that needs
+  it, and if the order has no `+`, nothing stops that drink.
 
 ## What's only tested
 - On a healthy bus, one board missing one frame silences that board and nobody else. That's tested
   for every board and slot.
 - Boards that stay down, and one that stays deaf, don't keep the working boards off the bus for more
-  than four rounds, if those outnumber the deaf. That's tested from every reachable state.
+  than four rounds, if those outnumber the deaf. That's tested from every state that faults reach.
 - A timed drink is served, and on time, if none of its boards is lost and nobody presses the button.
   The proofs only say when it mustn't be. That, when an order after a press waits a round, and when
   a board notes that it refuses or ends a drink, are tested by examples and by the model below.
 - The default start, on a machine that's already running, is a state that a cold start reaches. So
-  the proofs about runs cover it too.
-- The command runs one slot for each row, with the faults that were asked for, puts each order and
-  press to the panel, and prints what happened. A plain model (test/model.awk) works out every list,
-  count, note and answer, for scheduled runs with an order in each slot, and for a million noisy
-  slots with 400 orders. In the noisy run it reads the faults from the table.
-- The model also works out the capitals, the notes on drinks and the closing count, for two noisy
-  runs of 100,000 slots with 15,000 orders, most of them timed, each with and without 10,000
-  presses. The same runs with no orders or presses have the same lists, counts, votes and random
-  faults.
-- The faults in a run's notes are enough to repeat it. That's tested on generated noisy runs.
+  the proofs cover it too.
+- The command applies the faults, orders and presses that you ask for, and prints what happened. A
+  plain model (test/model.awk) works out every row, note and closing count, for runs of up to a
+  million slots or 15,000 orders. Where the faults are random, it reads them from the table.
+- Orders and presses move no random fault, and scheduling the faults in a run's notes repeats that
+  run. Both are tested on runs with random faults.
 - A run's time grows with its slots plus its options. That's timed on up to two million slots, with
-  40,000 to 50,000 misses, resets, orders or presses, sorted and not (test/many_options.sh).
+  40,000 to 50,000 misses, resets, orders or presses.
 - Wrong options, and the rates and seeds of the random faults, are tested by examples.
 
-Apart from the proofs, src/every_state.tests visits every state that misses and resets can reach
-without a timed order, and checks the round of listening, the offered drinks and the recovery there.
+## Finding your way in the code
+- The rules that one board follows are in src/board.stet, src/drinks.stet and src/job.stet, and the
+  simulated wire is in src/bus.stet. Their claims are beside the code. NOTES.md has the rules that
+  must always hold, and the finer ones that this page leaves out.
+- The proofs about whole runs are in src/proofs/. Their results are in history.stet, recovery.stet,
+  safety.stet and runs.stet, and the other files there support those. `stet prove` checks them all.
+- The tests of the whole command are in src/command/, with a file for each subject. The scripts in
+  test/ try the built program on long runs. `stet test --scripts` runs every test and script.

@@ -1,6 +1,20 @@
-// The three limits that README.md gives.
-import server/scenarios
+// README.md's examples, and the three limits that it gives.
+import server/scenarios { CommandResult, run_command }
 import ../main { notes, with_tool }
+
+const readme: [u8] = embed "../../README.md"
+
+test "each example prints just what the README shows below it" with scenarios {
+  page = readme.utf8_lossy()
+  examples = page.split_text("    tmp/main ").list()[1..]
+  expect examples.size == 3
+  with_tool(() => {
+    for example in examples {
+      parts = example.split_text("```\n").list()
+      expect run_command(parts[0].trim()) == CommandResult { stdout: parts[1] }
+    }
+  })
+}
 
 test "boards that heard everything can be the ones that go quiet" with scenarios {
   with_tool(() => {
