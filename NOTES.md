@@ -29,8 +29,7 @@
   deaf board wins its vote 1 to 0 and keeps sending, as a cold start needs. Two deaf boards keep
   silencing the two that hear (`--miss boiler,pump@0-19`).
 - A sender whose frame disagrees leaves the receiver's list.
-- The counts start again in the board's own slot. A listening board counts the frame that it would
-  send as its own.
+- A listening board counts the frame that it would send as its own.
 - A listening board starts with no list. Before it judges the first frame that it hears, it copies
   from it the boards whose slots are still to come before its own. It keeps each of those until that
   board's slot, and checks it there.

@@ -11,9 +11,9 @@ slots: the boiler's, the pump's, the grinder's and the panel's. In its own slot 
 *frame*, which carries its *list* of the boards that it believes are working.
 
 A frame *agrees* if its list is the receiver's own list with the sender added. Each board counts the
-frames that agree and disagree, and that count is its *vote*. It sends in its next slot only if the
-agreeing frames, counting its own, outnumber the others. Otherwise it goes *quiet*, and listens for
-a round before it tries to rejoin. A board that isn't sending is *off the bus*.
+frames that have agreed and disagreed since its own slot, and that count is its *vote*. It sends in
+its next slot only if the agreeing frames, counting its own, outnumber the others. Otherwise it goes
+*quiet*, and listens for a round before it may rejoin. A board that isn't sending is *off the bus*.
 
 There are two kinds of fault. A board can *miss* a frame that the others hear, and a *deaf* board is
 one that misses every frame but can still send. Or a board can be *reset*, and forget all that it
@@ -129,8 +129,8 @@ Timed orders: 0 served, 1 stopped, 0 refused, 0 unfinished
   it end theirs. Three slots later, if it hasn't stopped, the panel serves the drink.
 
 A board's drink is a capital letter while it's making it. Orders come at the end of a slot, so the
-panel's capital first shows in the next row. A slot's notes give its faults first, then the vote,
-then the drinks from boiler to panel, and last the orders as they were given.
+panel's capital first shows in the next row. A slot's notes first give each fault that changed
+anything, then the vote, then the drinks from boiler to panel, and last the orders as given.
 
 A run with a timed order closes by counting each of those once, by what the panel did. Unfinished
 means that it's still making the drink. An order without `+` isn't counted, and since it takes no
