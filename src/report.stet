@@ -99,7 +99,8 @@ fn explain(obstacle: Obstacle) -> Text {
 fn note(text: Str) -> Text { "      * {text}\n" }
 
 fn Layout.columns(self, slot: Str, owner: Str, frame: Str, cells: [Text]) -> Text {
-  boards = cells.map(text => text.pad_end(16)).join("")
+  var boards = ""
+  for text in cells { boards += text.pad_end(16) }
   "{slot.pad_start(@slot_width)}  {owner.pad_end(9)}{frame.pad_end(7)}{boards.trim_end()}\n"
 }
 
@@ -118,15 +119,16 @@ fn cell(board: Board, job: Job) -> Text {
 }
 
 fn drink_letters(board: Board, job: Job) -> Text {
-  Drink.all
-    .map(drink => {
-      if job.drink() == drink {
-        drink.capital
-      } else if drinks.is_available(board, drink) {
-        drink.letter
-      } else {
-        "-"
-      }
-    })
-    .join("")
+  var letters = ""
+  for drink in Drink.all {
+    letters += if job.drink() == drink {
+      drink.capital
+    } else if drinks.is_available(board, drink) {
+      drink.letter
+    } else {
+      "-"
+    }
+  }
+
+  letters
 }

@@ -118,5 +118,10 @@ pub fn Roster.ids(self) -> List<BoardId> {
 
 // Returns a letter for each board that's in the set, and a dash for each that isn't, as in "BP-N".
 pub fn Roster.letters(self) -> Text {
-  BoardId.all.map(id => if @has(id) { id.letter } else { "-" }).join("")
+  var letters = ""
+  for id in BoardId.all {
+    letters += if @has(id) { id.letter } else { "-" }
+  }
+
+  letters
 }
